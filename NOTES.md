@@ -1,0 +1,24 @@
+# Notes
+
+## Open questions about the spec
+- **Do the cutoffs apply to staff plates?** The spec doesn't say. Here "the count" is the guest
+  count, so coordinators may change staff plates until diets close, and not afterward.
+- **Is there one list of diets, or two?** Here guests and staff each have their own, and each has to
+  add up by itself. So a host can't use up or drop a worker's meal, and needn't know how many there
+  are. The kitchen sees the two added together.
+- **May the count rise after the guarantee?** Here it may, until the count closes. The bill rises
+  with it, but the guarantee doesn't, so the host can come back down to the guarantee.
+- **May a cutoff be moved?** Here only while it's still ahead, and only to a time that's still
+  ahead. So a banquet that's postponed keeps what has already been locked.
+
+## Rules that must always hold
+1. Everyone has exactly one meal: the meals across all diets add up to guest seats plus staff
+   plates. A revision that would break this changes nothing.
+2. The guarantee is the guest count at the first cutoff, and nothing changes or erases it afterward.
+3. A host is billed for the greater of the guarantee and the current count, and never for staff.
+4. The guest count can't change from the second cutoff on, nor any meal from the third. Until then,
+   a revision that adds up is accepted.
+5. Nobody is locked out by a backdated cutoff, and a cutoff that has passed never reopens.
+6. Only an event's host changes its guests, and only coordinators change its cutoffs and staff
+   plates. No host sees another's event, and the kitchen changes nothing.
+7. A change that was acknowledged survives a crash.
