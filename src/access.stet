@@ -1,0 +1,45 @@
+// Who is calling, and what they may do. Handlers don't test the caller themselves.
+import codec
+import error
+import server/auth
+import server/config
+import server/http
+import server/saved_state { Tx }
+import ./role as roles { Role }
+import ./state { database }
+
+// Coordinators' tokens come from a setting, and everyone else's are in the store.
+pub fn sign_in(coordinators: config.Tokens, request: http.SignInRequest) -> auth.SignIn<Text> {
+  if auth.verify_token(request.bearer(), coordinators) is some(proof) {
+    // The prefix keeps a coordinator's name apart from a stored person's id.
+    return auth.by_proof_lookup(proof, it => :found("coordinator:{it.id}", Role.coordinator.rank))
+  }
+
+  auth.by_hash(request.bearer(), hash => {
+    found = database.state().people.find(it => it.token_hash, codec.hex(hash))
+    (id, person) = found else return :unknown
+    :found(id, person.role.rank)
+  })
+}
+
+pub type Action = manage_people
+
+table may(role: Role, action: Action) -> Bool {
+  :coordinator | :manage_people => true
+  _            | _              => false
+}
+
+// Who is asking. The fields are private, so that handlers can't test a role themselves.
+pub check Viewer { id: Text, role: Role }
+
+// Who a change is for. Fails with 403 unless their role allows the action.
+pub fn writer_for(tx: Tx, action: Action) -> Viewer { admit(tx.user_id, tx.role, action) }
+
+fn admit(id: Str, rank: Int, action: Action) -> Viewer {
+  role = roles.of_rank(rank) else panic("sign_in only gives out the ranks of roles")
+  if not may(role, action) {
+    fail error.forbidden("your role may not do that", code: "wrong_role")
+  }
+
+  Viewer { id, role }
+}

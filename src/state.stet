@@ -1,0 +1,45 @@
+// The stored data, and the rules that every change to it has to pass. Each change is synced to disk
+// before its response is sent.
+import error
+import server/saved_state { Tx }
+import server/store
+import ./role { Role }
+
+pub type Name = Text
+  where 1 <= it.char_count() <= 200 and not it.is_blank(),
+    "must have 1 to 200 characters, and not be blank"
+
+// A host or a member of the kitchen staff. Coordinators come from a setting, and aren't stored.
+pub data Person { name: Name, role: Role, token_hash: Text? } where role is not :coordinator
+
+pub data PersonIndexes { token_hash: store.Index<Text> }
+
+PersonIndexes is store.Indexes<Text, Person> {
+  fn add_keys(edit self, _id: Text, person: Person) {
+    if person.token_hash is some(hash) { @token_hash.add_unique(hash) }
+  }
+}
+
+pub type State {
+  pub people: store.Table<Text, Person, store.InMemory, PersonIndexes> = store.Table(),
+}
+
+pub State is store.Tables
+
+pub const database = saved_state.Database<State>.new()
+
+pub State is saved_state.Stored {
+  // A token may be revoked while a request that used it is still running.
+  fn check_caller(self, user: saved_state.AppUser, _now: Moment) {
+    hash = user.key_hash else return
+    if @people.get(user.id)?.token_hash != some(hash) { fail error.new(401, code: "token_revoked") }
+  }
+
+  fn rules(before: State, after: State, edit tx: Tx) {
+    State { people } = after  // A new table won't compile until it's listed here.
+    by_coordinator = tx.role == Role.coordinator.rank
+
+    people_managed = people.all_changes(before.people, (_, _, _) => by_coordinator)
+    tx.guard_rule("only a coordinator changes people", people_managed)
+  }
+}
