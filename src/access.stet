@@ -32,7 +32,12 @@ table may(role: Role, action: Action) -> Bool {
 // Who is asking. The fields are private, so that handlers can't test a role themselves.
 pub check Viewer { id: Text, role: Role }
 
-// Who a change is for. Fails with 403 unless their role allows the action.
+// Fails with 403 unless the caller's role allows the action.
+pub fn viewer_for(caller: http.SignedIn<Text>, action: Action) -> Viewer {
+  admit(caller.id, caller.role, action)
+}
+
+// The same inside a change, so that a proof of the rules knows who it's for.
 pub fn writer_for(tx: Tx, action: Action) -> Viewer { admit(tx.user_id, tx.role, action) }
 
 fn admit(id: Str, rank: Int, action: Action) -> Viewer {

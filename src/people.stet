@@ -6,10 +6,16 @@ import server/auth
 import server/http { Created, Reply, Request, Response, SignedIn }
 import server/verbs { Verbs }
 import ./access
+import ./paging
 import ./role { Role }
 import ./state { database, Name, Person }
 
-pub fn add_routes(edit router: http.Router<Text>) { router.write("POST /people", add) }
+pub fn add_routes(edit router: http.Router<Text>) {
+  router.write("POST /people", add)
+  router.read("GET /people", list)
+  router.write("POST /people/:id/token", replace_token)
+  router.write("DELETE /people/:id/token", revoke_token)
+}
 
 data PersonResponse is Json { id: Text, name: Text, role: Role, has_token: Bool }
 
@@ -30,5 +36,41 @@ fn add(caller: SignedIn<Text>, request: Request, new: NewPerson) -> Response {
     person = Person { name: new.name, role: new.role, token_hash: codec.hex(token.hash) }
     state.people.insert(id, person)
     Created(describe(id, person)).respond().with_token("token", token)
+  })
+}
+
+data PeopleResponse { people: List<PersonResponse>, next: Text? }
+PeopleResponse is Json { writes_null = true }
+
+fn list(caller: SignedIn<Text>, request: Request, wanted: paging.Wanted) -> PeopleResponse {
+  database.read(request, state => {
+    _ = access.viewer_for(caller, :manage_people)
+    rows = state.people.all()
+    page = rows.page(wanted.cursor, wanted.limit, (id, person) => some(describe(id, person)))
+    PeopleResponse { people: page.items, next: page.next }
+  })
+}
+
+// The person keeps their id, and so their events. Their old token stops working.
+fn replace_token(caller: SignedIn<Text>, request: Request, id: Str) -> Response {
+  token = auth.new_token()
+  database.write(request, caller, (state, tx) => {
+    _ = access.writer_for(tx, :manage_people)
+    var person = error.found(state.people.get(id))
+    person.token_hash = codec.hex(token.hash)
+    state.people.put(id, person)
+    Created(describe(id, person)).respond().with_token("token", token)
+  })
+}
+
+fn revoke_token(caller: SignedIn<Text>, request: Request, id: Str) -> Response {
+  database.write(request, caller, (state, tx) => {
+    _ = access.writer_for(tx, :manage_people)
+    tx.allow_when_full()
+    if not state.people.update(id, person => { person.token_hash = none }) {
+      fail error.not_found()
+    }
+
+    http.empty(204)
   })
 }

@@ -1,4 +1,4 @@
-import server/scenarios { anonymous, count_files_containing, kill, start }
+import server/scenarios { TestClient, anonymous, as_user, count_files_containing, kill, start }
 import ./venue { add_person, coordinator, refusal, with_server }
 
 with scenarios
@@ -38,5 +38,42 @@ test "a token outlasts a crash, though it's never written to disk" {
     bo = anonymous().with_header("authorization", "Bearer {token}")
     expect refusal(bo.post("/people", new_host)) == "403 wrong_role"
     expect count_files_containing(token) == 0
+  })
+}
+
+// A host who is signed in gets 403 from this route, and a stranger gets 401.
+fn is_signed_in(host: TestClient) -> Bool { host.get("/people").status() == 403 }
+
+test "replacing or revoking a token ends the old one" {
+  with_server(() => {
+    ann = add_person("ann", "host")
+    renewed = as_user("ann").with_login(coordinator().post("/people/{ann.id}/token", ""))
+    expect is_signed_in(renewed) and ann.client.get("/people").status() == 401
+
+    expect coordinator().delete("/people/{ann.id}/token").status() == 204
+    expect renewed.get("/people").status() == 401
+    expect coordinator().get("/people").json_at("people.0.has_token") == "false"
+    expect coordinator().delete("/people/nobody/token").status() == 404
+    expect coordinator().post("/people/nobody/token", "").status() == 404
+  })
+}
+
+test "only a coordinator changes tokens" {
+  with_server(() => {
+    ann = add_person("ann", "host")
+    for caller in [ann, add_person("kit", "kitchen")] {
+      expect refusal(caller.client.post("/people/{ann.id}/token", "")) == "403 wrong_role"
+      expect refusal(caller.client.delete("/people/{ann.id}/token")) == "403 wrong_role"
+    }
+  })
+}
+
+test "people are listed in pages" {
+  with_server(() => {
+    ids = ["ann", "bo"].map(name => add_person(name, "host").id)
+    first = coordinator().get("/people?limit=1")
+    second = coordinator().get("/people?limit=1&cursor={first.text_at("next")}")
+    expect ids.sorted() == [first.text_at("people.0.id"), second.text_at("people.0.id")]
+    expect second.json_at("next") == "null"
   })
 }
