@@ -1,0 +1,99 @@
+// One banquet, and what may happen to it at each stage. Nothing here reads the clock or the store.
+// Each change returns a new Event, so one that's refused has changed nothing.
+import ./meals { Count, Party }
+import ./schedule { Schedule, Stage }
+
+// The stage is saved, and isn't just worked out from the time, so that setting the clock back can't
+// reopen a cutoff.
+pub type Event {
+  pub readonly name: Text,
+  pub readonly schedule: Schedule,
+  pub readonly stage: Stage,
+  pub readonly guests: Party,
+  pub readonly staff: Party,
+  pub readonly guarantee: Count?,
+}
+  claim (@guarantee is none) == (@stage is :open)
+
+pub Event is Equal
+
+pub type Refusal = cutoff_in_past | count_closed | diets_closed
+
+// A new event has nobody in it, until its host sends a count.
+pub fn book(name: Str, schedule: Schedule, now: Moment) -> Event {
+  claim fails == (schedule.guarantee_at <= now)
+  claim if succeeds {
+    result.name == name and result.schedule == schedule and result.stage is :open
+  }
+
+  claim if succeeds { result.guests.count == 0 and result.staff.count == 0 }
+
+  if schedule.guarantee_at <= now { fail Refusal.cutoff_in_past }
+  nobody = meals.nobody()
+  Event { name, schedule, stage: :open, guests: nobody, staff: nobody, guarantee: none }
+}
+
+pub fn Event.is_guaranteed(self, now: Moment) -> Bool {
+  @stage is not :open or now >= @schedule.guarantee_at
+}
+
+pub fn Event.is_count_closed(self, now: Moment) -> Bool {
+  @stage is :count_closed | :diets_closed or now >= @schedule.count_closes_at
+}
+
+pub fn Event.are_diets_closed(self, now: Moment) -> Bool {
+  @stage is :diets_closed or now >= @schedule.diets_close_at
+}
+
+// The event once every cutoff up to `now` has taken effect. Every change starts from this, so the
+// count here is still the one that stood at the first cutoff, however late this is called.
+pub fn Event.at(self, now: Moment) -> Event {
+  claim result.stage.cutoffs_passed
+    == max(@stage.cutoffs_passed, @schedule.stage_at(now).cutoffs_passed)
+  claim if @guarantee is not none { result.guarantee == @guarantee }
+  claim if @guarantee is none and now >= @schedule.guarantee_at {
+    result.guarantee == @guests.count
+  }
+
+  claim result == Event { ..self, stage: result.stage, guarantee: result.guarantee }
+
+  stage = @schedule.stage_at(now)
+  if stage.cutoffs_passed <= @stage.cutoffs_passed { return self }
+  Event { ..self, stage, guarantee: some(@guarantee else @guests.count) }
+}
+
+// Sending what's already there always succeeds, so that a retry isn't refused after a cutoff.
+pub fn Event.with_guests(self, guests: Party, now: Moment) -> Event {
+  claim fails
+    == ((@is_count_closed(now) and guests.count != @guests.count)
+      or (@are_diets_closed(now) and guests != @guests))
+  claim if succeeds { result == Event { ..@at(now), guests } }
+
+  current = @at(now)
+  match current.stage {
+    :open | :guaranteed => {}
+    :count_closed | :diets_closed if guests.count != @guests.count => fail Refusal.count_closed
+    :count_closed => {}
+    :diets_closed => if guests != @guests { fail Refusal.diets_closed }
+  }
+
+  Event { ..current, guests }
+}
+
+pub fn Event.with_staff(self, staff: Party, now: Moment) -> Event {
+  claim fails == (@are_diets_closed(now) and staff != @staff)
+  claim if succeeds { result == Event { ..@at(now), staff } }
+
+  current = @at(now)
+  if current.stage is :diets_closed and staff != @staff { fail Refusal.diets_closed }
+  Event { ..current, staff }
+}
+
+pub fn Event.billable_guests(self) -> Count {
+  // The venue is paid for its guarantee and for every guest, and the host pays for nothing else.
+  claim result >= @guests.count
+  claim if @guarantee is some(guarantee) { result >= guarantee }
+  claim result == @guests.count or @guarantee == result
+
+  max(@guarantee else @guests.count, @guests.count)
+}

@@ -1,0 +1,60 @@
+import ./meals { Meals }
+
+fn hour(number: Int) -> Moment { Moment.epoch() + 1h * number }
+
+fn cutoffs(guarantee: Int, count: Int, diets: Int) -> Schedule {
+  Schedule {
+    guarantee_at: hour(guarantee),
+    count_closes_at: hour(count),
+    diets_close_at: hour(diets),
+    starts_at: hour(diets + 1),
+  }
+}
+
+fn party(standard: Count, vegan: Count = 0) -> Party {
+  meals.party_of(standard + vegan, Meals { standard, vegan }) else panic("they add up")
+}
+
+// It has 100 guests, and cutoffs at hours 10, 20 and 30.
+fn gala() -> Event {
+  book("Gala", cutoffs(10, 20, 30), hour(0)).with_guests(party(100), hour(0))
+}
+
+expect book("Gala", cutoffs(10, 20, 30), hour(10)) fails :cutoff_in_past
+
+test "a reduction lowers the guarantee only if it comes before the first cutoff" {
+  expect gala().with_guests(party(80), hour(10) - 1ms).at(hour(10)).guarantee == 80
+
+  late = gala().with_guests(party(80), hour(10))
+  expect late.guarantee == 100 and late.guests.count == 80 and late.billable_guests() == 100
+}
+
+test "a late increase raises the bill but not the guarantee" {
+  larger = gala().with_guests(party(120), hour(11))
+  expect larger.guarantee == 100 and larger.billable_guests() == 120
+  expect larger.with_guests(party(90), hour(12)).billable_guests() == 100
+}
+
+test "staff are never guaranteed or billed" {
+  event = gala().with_staff(party(8), hour(1)).at(hour(10))
+  expect event.guarantee == 100 and event.billable_guests() == 100
+}
+
+test "the count closes, and then diets do" {
+  expect gala().with_guests(party(99), hour(20) - 1ms).guests.count == 99
+  expect gala().with_guests(party(each(99, 101)), hour(20)) fails :count_closed
+  expect gala().with_guests(party(90, 10), hour(30) - 1ms).guests.meals.vegan == 10
+  expect gala().with_guests(party(90, 10), hour(30)) fails :diets_closed
+  expect gala().with_guests(party(100), hour(30)) == gala().at(hour(30))
+}
+
+test "staff plates close with diets" {
+  expect gala().with_staff(party(5), hour(30) - 1ms).staff.count == 5
+  expect gala().with_staff(party(5), hour(30)) fails :diets_closed
+}
+
+test "a clock that's set back reopens nothing" {
+  expect gala().at(hour(10)).with_guests(party(50), hour(1)).guarantee == 100
+  expect gala().at(hour(20)).with_guests(party(50), hour(1)) fails :count_closed
+  expect gala().at(hour(30)).with_guests(party(90, 10), hour(1)) fails :diets_closed
+}
