@@ -4,9 +4,11 @@ import error
 import server/auth
 import server/config
 import server/http
+import server/private_rows { Private }
 import server/saved_state { Tx }
+import ./event { Event }
 import ./role as roles { Role }
-import ./state { database }
+import ./state { database, State }
 
 // Coordinators' tokens come from a setting, and everyone else's are in the store.
 pub fn sign_in(coordinators: config.Tokens, request: http.SignInRequest) -> auth.SignIn<Text> {
@@ -22,11 +24,12 @@ pub fn sign_in(coordinators: config.Tokens, request: http.SignInRequest) -> auth
   })
 }
 
-pub type Action = manage_people
+pub type Action = manage_people | plan_event | see_event
 
 table may(role: Role, action: Action) -> Bool {
-  :coordinator | :manage_people => true
-  _            | _              => false
+  :coordinator          | :manage_people or :plan_event => true
+  :coordinator or :host | :see_event                    => true
+  _                     | _                             => false
 }
 
 // Who is asking. The fields are private, so that handlers can't test a role themselves.
@@ -47,4 +50,29 @@ fn admit(id: Str, rank: Int, action: Action) -> Viewer {
   }
 
   Viewer { id, role }
+}
+
+// The host whose events the viewer is limited to, or none for the venue's own staff.
+pub fn Viewer.only_host(self) -> Str? {
+  if @role is :host { some(@id[..]) } else { none }
+}
+
+// Returns none if the viewer may not see this event.
+pub fn read_event(viewer: Viewer, stored: Private<Event>) -> Event? {
+  claim (result is not none)
+    == (viewer.role is :coordinator or (viewer.role is :host and viewer.id == stored.owner))
+
+  match viewer.role {
+    :host => stored.read(private_rows.read_as(viewer.id))
+    :coordinator => stored.read(private_rows.read_as(stored.owner))
+    :kitchen => none
+  }
+}
+
+pub data Booking { host: Text, event: Event }
+
+// Another host's event gets 404, as if it didn't exist.
+pub fn booking(state: State, viewer: Viewer, id: Str) -> Booking {
+  stored = error.found(state.events.get(id))
+  Booking { host: stored.owner, event: error.found(read_event(viewer, stored)) }
 }

@@ -1,5 +1,6 @@
 // One banquet, and what may happen to it at each stage. Nothing here reads the clock or the store.
 // Each change returns a new Event, so one that's refused has changed nothing.
+import server/store
 import ./meals { Count, Party }
 import ./schedule { Schedule, Stage }
 
@@ -16,6 +17,7 @@ pub type Event {
   claim (@guarantee is none) == (@stage is :open)
 
 pub Event is Equal
+pub Event is store.Row
 
 pub type Refusal = cutoff_in_past | count_closed | diets_closed
 

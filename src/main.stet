@@ -6,13 +6,19 @@ import settings
 import system
 import server/config
 import server/http
+import server/private_rows
 import server/saved_state
 import ./access
+import ./events
 import ./people
 import ./state { database }
 
+// These are the only ways to look inside a saved event.
+claim never uses private_rows.read_as except [access.read_event]
+
 fn add_routes(edit router: http.Router<Text>) {
   people.add_routes(edit router)
+  events.add_routes(edit router)
   router.health("/healthz", () => true)
 }
 

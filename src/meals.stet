@@ -1,5 +1,6 @@
 // Meals by diet, and groups of people who have one meal each.
 import json { Json }
+import server/store
 
 // Far more than any banquet has.
 pub type Count = Int where 0 <= it <= 1_000_000
@@ -33,6 +34,7 @@ pub type Party { pub readonly count: Count = 0, pub readonly meals: Meals = Meal
   claim @meals.total() == @count
 
 pub Party is Equal
+pub Party is store.Row
 
 // Returns none unless there's exactly one meal for each person.
 pub fn party_of(count: Count, meals: Meals) -> Party? {

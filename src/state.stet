@@ -1,8 +1,10 @@
 // The stored data, and the rules that every change to it has to pass. Each change is synced to disk
 // before its response is sent.
 import error
+import server/private_rows { Private }
 import server/saved_state { Tx }
 import server/store
+import ./event { Event }
 import ./role { Role }
 
 pub type Name = Text
@@ -20,8 +22,20 @@ PersonIndexes is store.Indexes<Text, Person> {
   }
 }
 
+pub data EventIndexes { start: store.Index<Moment>, host_and_start: store.Index<(Text, Moment)> }
+
+EventIndexes is store.Indexes<Text, Private<Event>> {
+  fn add_keys(edit self, _id: Text, stored: Private<Event>) {
+    starts_at = stored.read_for_index(@start).schedule.starts_at
+    @start.add(starts_at)
+    @host_and_start.add((stored.owner, starts_at))
+  }
+}
+
+// An event's owner is its host. Only access.stet and the rules can look inside one.
 pub type State {
   pub people: store.Table<Text, Person, store.InMemory, PersonIndexes> = store.Table(),
+  pub events: store.Table<Text, Private<Event>, store.InMemory, EventIndexes> = store.Table(),
 }
 
 pub State is store.Tables
@@ -36,10 +50,18 @@ pub State is saved_state.Stored {
   }
 
   fn rules(before: State, after: State, edit tx: Tx) {
-    State { people } = after  // A new table won't compile until it's listed here.
+    State { people, events } = after  // A new table won't compile until it's listed here.
     by_coordinator = tx.role == Role.coordinator.rank
 
     people_managed = people.all_changes(before.people, (_, _, _) => by_coordinator)
     tx.guard_rule("only a coordinator changes people", people_managed)
+
+    booked_properly = events.all_changes(before.events, (_, old_row, new_row) => {
+      row = new_row else return true
+      if old_row is some(was) { return row.owner == was.owner }
+      by_coordinator and people.get(row.owner)?.role == Role.host
+    })
+
+    tx.guard_rule("a coordinator books an event for a host, who keeps it", booked_properly)
   }
 }

@@ -1,5 +1,6 @@
 // Helpers for the scenes, which run the real server on a simulated network, disk and clock.
 import json
+import time
 import server/scenarios { Reply, TestClient, as_user }
 import ./main
 
@@ -23,3 +24,30 @@ pub fn add_person(name: Str, role: Str) -> Member {
 
 // A refusal's status and code, as in "409 count_closed".
 pub fn refusal(reply: Reply) -> Text { "{reply.status()} {reply.text_at("error")}" }
+
+// A time in a scene, which begins an hour or so before `day_at(0)`.
+pub fn day_at(day: Int) -> Moment {
+  (time.parse("2027-03-01T10:00:00Z") else panic("it's a time")) + 24h * day
+}
+
+// A schedule whose cutoffs fall on these days, as JSON.
+pub fn cutoffs(guarantee: Int, count: Int, diets: Int, starts: Int = 40) -> Text {
+  json.object()
+    .put("guarantee_at", day_at(guarantee))
+    .put("count_closes_at", day_at(count))
+    .put("diets_close_at", day_at(diets))
+    .put("starts_at", day_at(starts))
+    .finish()
+}
+
+pub fn try_booking(host_id: Str, schedule: Str, name: Str = "Gala") -> Reply {
+  body = "\{\"name\":{json.quote(name)},\"host\":{json.quote(host_id)},\"schedule\":{schedule}}"
+  coordinator().post("/events", body)
+}
+
+// Books an event whose cutoffs are on days 10, 20 and 30, and returns its path.
+pub fn book(host: Member, name: Str = "Gala", starts: Int = 40) -> Text {
+  reply = try_booking(host.id, cutoffs(10, 20, 30, starts), name)
+  expect reply.status() == 201
+  "/events/{reply.text_at("id")}"
+}

@@ -1,0 +1,105 @@
+// The routes by which coordinators plan events, and hosts revise them.
+import error
+import json { Json }
+import server/http { Created, Reply, Request, Response, SignedIn }
+import server/private_rows { Private }
+import server/verbs { Verbs }
+import ./access
+import ./event as banquet { Event, Refusal }
+import ./meals { Count, Meals, Party }
+import ./paging
+import ./role { Role }
+import ./schedule { Schedule, Stage }
+import ./state { database, Name }
+
+pub fn add_routes(edit router: http.Router<Text>) {
+  router.write("POST /events", book)
+  router.read("GET /events", list)
+  router.read("GET /events/:id", show)
+}
+
+// A Party as it's sent and received. One that's received may not add up.
+data Headcount is Json { count: Count, meals: Meals }
+
+fn headcount(party: Party) -> Headcount { Headcount { count: party.count, meals: party.meals } }
+
+data EventResponse {
+  id: Text,
+  name: Text,
+  host: Text,
+  schedule: Schedule,
+  stage: Stage,
+  guests: Headcount,
+  staff: Headcount,
+  guarantee: Int?,
+  billable_guests: Int,
+}
+
+EventResponse is Json { writes_null = true }
+
+fn describe(id: Str, host: Str, event: Event) -> EventResponse {
+  EventResponse {
+    id,
+    name: event.name,
+    host,
+    schedule: event.schedule,
+    stage: event.stage,
+    guests: headcount(event.guests),
+    staff: headcount(event.staff),
+    guarantee: event.guarantee,
+    billable_guests: event.billable_guests(),
+  }
+}
+
+fn explain(refusal: Refusal) -> error.Error {
+  match refusal {
+    :cutoff_in_past => error.new(422, "a cutoff has to be in the future", code: "cutoff_in_past")
+    :count_closed => error.conflict("the guest count is closed", code: "count_closed")
+    :diets_closed => error.conflict("meals are closed", code: "diets_closed")
+  }
+}
+
+data NewEvent is Json { name: Name, host: Text, schedule: Schedule }
+
+fn book(caller: SignedIn<Text>, request: Request, new: NewEvent) -> Response {
+  database.write(request, caller, (state, tx) => {
+    _ = access.writer_for(tx, :plan_event)
+    if state.people.get(new.host)?.role != Role.host {
+      fail error.new(422, "no host has that id", code: "unknown_host")
+    }
+
+    event = banquet.book(new.name, new.schedule, tx.now) catch refusal { fail explain(refusal) }
+    id = tx.new_id()
+    state.events.insert(id, Private(new.host, event))
+    Created(describe(id, new.host, event)).respond()
+  })
+}
+
+fn show(caller: SignedIn<Text>, request: Request, id: Str) -> EventResponse {
+  database.read(request, state => {
+    booking = access.booking(state, access.viewer_for(caller, :see_event), id)
+    describe(id, booking.host, booking.event)
+  })
+}
+
+data EventsResponse { events: List<EventResponse>, next: Text? }
+EventsResponse is Json { writes_null = true }
+
+fn list(caller: SignedIn<Text>, request: Request, wanted: paging.Wanted) -> EventsResponse {
+  database.read(request, state => {
+    viewer = access.viewer_for(caller, :see_event)
+    page = if viewer.only_host() is some(host) {
+      rows = state.events.all_by(it => it.host_and_start).under(host)
+      rows.page(wanted.cursor, wanted.limit, (id, stored) => describe_to(viewer, id, stored))
+    } else {
+      rows = state.events.all_by(it => it.start)
+      rows.page(wanted.cursor, wanted.limit, (id, stored) => describe_to(viewer, id, stored))
+    }
+
+    EventsResponse { events: page.items, next: page.next }
+  })
+}
+
+fn describe_to(viewer: access.Viewer, id: Str, stored: Private<Event>) -> EventResponse? {
+  describe(id, stored.owner, try access.read_event(viewer, stored))
+}
