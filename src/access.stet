@@ -24,11 +24,12 @@ pub fn sign_in(coordinators: config.Tokens, request: http.SignInRequest) -> auth
   })
 }
 
-pub type Action = manage_people | plan_event | see_event
+pub type Action = manage_people | plan_event | see_event | revise_guests
 
 table may(role: Role, action: Action) -> Bool {
   :coordinator          | :manage_people or :plan_event => true
   :coordinator or :host | :see_event                    => true
+  :host                 | :revise_guests                => true
   _                     | _                             => false
 }
 

@@ -10,18 +10,28 @@ import ./meals { Count, Meals, Party }
 import ./paging
 import ./role { Role }
 import ./schedule { Schedule, Stage }
-import ./state { database, Name }
+import ./state { database, Name, State }
 
 pub fn add_routes(edit router: http.Router<Text>) {
   router.write("POST /events", book)
   router.read("GET /events", list)
   router.read("GET /events/:id", show)
+  router.write("PUT /events/:id/guests", revise_guests)
+  router.write("PUT /events/:id/staff", revise_staff)
 }
 
 // A Party as it's sent and received. One that's received may not add up.
 data Headcount is Json { count: Count, meals: Meals }
 
 fn headcount(party: Party) -> Headcount { Headcount { count: party.count, meals: party.meals } }
+
+fn Headcount.party(self) -> Party {
+  meals.party_of(@count, @meals) else fail error.new(
+    422,
+    "the meals add up to {@meals.total()}, but the count is {@count}",
+    code: "meals_mismatch",
+  )
+}
 
 data EventResponse {
   id: Text,
@@ -102,4 +112,31 @@ fn list(caller: SignedIn<Text>, request: Request, wanted: paging.Wanted) -> Even
 
 fn describe_to(viewer: access.Viewer, id: Str, stored: Private<Event>) -> EventResponse? {
   describe(id, stored.owner, try access.read_event(viewer, stored))
+}
+
+// Reads an event, changes it and saves it in one transaction, and responds with the result.
+fn revise(
+  edit state: State,
+  viewer: access.Viewer,
+  id: Str,
+  change: fn(Event) -> Event fails Refusal | error.Error,
+) -> Response {
+  booking = access.booking(state, viewer, id)
+  event = change(booking.event) catch Refusal(refusal) { fail explain(refusal) }
+  state.events.put(id, Private(booking.host, event))
+  http.json_of(200, describe(id, booking.host, event))
+}
+
+fn revise_guests(caller: SignedIn<Text>, request: Request, id: Str, guests: Headcount) -> Response {
+  database.write(request, caller, (state, tx) => {
+    viewer = access.writer_for(tx, :revise_guests)
+    revise(edit state, viewer, id, event => event.with_guests(guests.party(), tx.now))
+  })
+}
+
+fn revise_staff(caller: SignedIn<Text>, request: Request, id: Str, staff: Headcount) -> Response {
+  database.write(request, caller, (state, tx) => {
+    viewer = access.writer_for(tx, :plan_event)
+    revise(edit state, viewer, id, event => event.with_staff(staff.party(), tx.now))
+  })
 }

@@ -1,5 +1,5 @@
-import server/scenarios { TestClient }
-import ./venue { add_person, coordinator, cutoffs, refusal, try_booking, with_server }
+import server/scenarios { TestClient, day, wait }
+import ./venue { add_person, coordinator, cutoffs, refusal, revision, try_booking, with_server }
 
 with scenarios
 
@@ -53,5 +53,76 @@ test "hosts see their own events and coordinators see all, by date" {
     expect coordinator().get(gala).status() == 200
     expect bo.client.get(gala).status() == 404
     expect refusal(add_person("kit", "kitchen").client.get(gala)) == "403 wrong_role"
+  })
+}
+
+test "a host revises their guests through each stage" {
+  with_server(() => {
+    ann = add_person("ann", "host")
+    event = venue.book(ann)
+    expect ann.client.put("{event}/guests", revision(100)).int_at("billable_guests") == 100
+    expect coordinator().put("{event}/staff", revision(6, 2)).int_at("staff.count") == 8
+
+    wait(11 * day)
+    reduced = ann.client.put("{event}/guests", revision(80))
+    expect reduced.text_at("stage") == "guaranteed" and reduced.int_at("guests.count") == 80
+    expect reduced.int_at("guarantee") == 100 and reduced.int_at("billable_guests") == 100
+
+    wait(10 * day)
+    expect refusal(ann.client.put("{event}/guests", revision(81))) == "409 count_closed"
+    expect ann.client.put("{event}/guests", revision(70, 10)).int_at("guests.meals.vegan") == 10
+    expect coordinator().put("{event}/staff", revision(9)).int_at("staff.count") == 9
+
+    wait(10 * day)
+    expect refusal(ann.client.put("{event}/guests", revision(80))) == "409 diets_closed"
+    expect refusal(coordinator().put("{event}/staff", revision(10))) == "409 diets_closed"
+    expect ann.client.put("{event}/guests", revision(70, 10)).text_at("stage") == "diets_closed"
+  })
+}
+
+test "a revision that's wrong in any part changes nothing" {
+  with_server(() => {
+    ann = add_person("ann", "host")
+    event = venue.book(ann)
+    before = ann.client.put("{event}/guests", revision(10)).body
+    largest = 1 << 56
+
+    for (client, path) in [(ann.client, "{event}/guests"), (coordinator(), "{event}/staff")] {
+      for body in [
+        `{"count":12,"meals":{"standard":10,"vegan":1}}`,
+        `{"count":12,"meals":{"standard":10,"vegan":3}}`,
+        "\{\"count\":0,\"meals\":\{\"halal\":{largest},\"kosher\":{largest}}}",
+      ] {
+        expect refusal(client.put(path, body)) == "422 meals_mismatch"
+      }
+
+      for body in [
+        `{"count":12,"meals":{"standard":13,"vegan":-1}}`,
+        `{"count":12,"meals":{"standard":12,"paleo":1}}`,
+        `{"count":12,"meals":{"standard":12},"guarantee":1}`,
+        `{"count":12}`,
+        revision(1_000_001),
+      ] {
+        expect client.put(path, body).status() == 400
+      }
+    }
+
+    expect ann.client.get(event).body == before
+  })
+}
+
+test "guests are their host's to change, and staff plates a coordinator's" {
+  with_server(() => {
+    (ann, bo, kit) =
+      (add_person("ann", "host"), add_person("bo", "host"), add_person("kit", "kitchen"))
+    event = venue.book(ann)
+    expect bo.client.put("{event}/guests", revision(1)).status() == 404
+    for client in [coordinator(), kit.client] {
+      expect refusal(client.put("{event}/guests", revision(1))) == "403 wrong_role"
+    }
+
+    for client in [ann.client, kit.client] {
+      expect refusal(client.put("{event}/staff", revision(1))) == "403 wrong_role"
+    }
   })
 }

@@ -51,3 +51,9 @@ pub fn book(host: Member, name: Str = "Gala", starts: Int = 40) -> Text {
   expect reply.status() == 201
   "/events/{reply.text_at("id")}"
 }
+
+// The body of a revision whose meals add up.
+pub fn revision(standard: Int, vegan: Int = 0) -> Text {
+  meals = json.object().put("standard", standard).put("vegan", vegan)
+  json.object().put("count", standard + vegan).object("meals", meals).finish()
+}
