@@ -5,6 +5,7 @@ import server/private_rows { Private }
 import server/saved_state { Tx }
 import server/store
 import ./event { Event }
+import ./promises { Change }
 import ./role { Role }
 
 pub type Name = Text
@@ -54,14 +55,53 @@ pub State is saved_state.Stored {
     by_coordinator = tx.role == Role.coordinator.rank
 
     people_managed = people.all_changes(before.people, (_, _, _) => by_coordinator)
-    tx.guard_rule("only a coordinator changes people", people_managed)
+    kept_people = tx.keeps_rule("only a coordinator changes people", people_managed)
+    proved require kept_people
 
     booked_properly = events.all_changes(before.events, (_, old_row, new_row) => {
-      row = new_row else return true
+      row = new_row else return false
       if old_row is some(was) { return row.owner == was.owner }
-      by_coordinator and people.get(row.owner)?.role == Role.host
+      event = open(row)
+      by_coordinator
+        and people.get(row.owner)?.role == Role.host
+        and event.stage is :open
+        and event.schedule.guarantee_at > tx.now
     })
 
-    tx.guard_rule("a coordinator books an event for a host, who keeps it", booked_properly)
+    kept_booking =
+      tx.keeps_rule("a coordinator books an event for a host, who keeps it", booked_properly)
+    proved require kept_booking
+
+    guarantee_holds = all_revisions(before, after, tx.now, (_, it) => it.keeps_guarantee())
+    kept_guarantee =
+      tx.keeps_rule("the guarantee is the count at the first cutoff", guarantee_holds)
+    proved require kept_guarantee
+
+    closed_holds = all_revisions(before, after, tx.now, (_, it) => it.keeps_what_is_closed())
+    kept_closed = tx.keeps_rule("a closed count or meal doesn't change", closed_holds)
+    proved require kept_closed
+
+    cutoffs_hold = all_revisions(before, after, tx.now, (_, it) => it.keeps_cutoffs())
+    kept_cutoffs = tx.keeps_rule("a cutoff is never backdated or reopened", cutoffs_hold)
+    proved require kept_cutoffs
+
+    roles_hold = all_revisions(before, after, tx.now, (host, it) => {
+      it.keeps_to_roles(by_host: tx.user_id == host, by_coordinator)
+    })
+
+    kept_roles = tx.keeps_rule("each part of an event is changed by its own role", roles_hold)
+    proved require kept_roles
   }
+}
+
+// Whether `rule` holds for each event that was edited. It's also given the event's host.
+fn all_revisions(before: State, after: State, now: Moment, rule: fn(Str, Change) -> Bool) -> Bool {
+  after.events.all_changes(before.events, (_, old_row, new_row) => {
+    (some(was), some(row)) = (old_row, new_row) else return true
+    rule(was.owner, Change { before: open(was), after: open(row), now })
+  })
+}
+
+fn open(stored: Private<Event>) -> Event {
+  stored.read(private_rows.read_as(stored.owner)) else panic("an owner can read their row")
 }

@@ -1,0 +1,48 @@
+// What no change to an event may do, whichever route or job makes it. `State.rules` tests each
+// change against these. They're worded from NOTES.md, and on purpose call none of Event's methods,
+// so that a slip there can't change them too.
+import ./event { Event }
+
+pub data Change { before: Event, after: Event, now: Moment }
+
+// Whether the cutoff with this number, from 1 to 3, had passed when the change was made.
+fn Change.had_passed(self, number: Int) -> Bool {
+  @before.stage.cutoffs_passed >= number or @now >= cutoff(@before, number)
+}
+
+fn cutoff(event: Event, number: Int) -> Moment {
+  match number {
+    1 => event.schedule.guarantee_at
+    2 => event.schedule.count_closes_at
+    else => event.schedule.diets_close_at
+  }
+}
+
+pub fn Change.keeps_guarantee(self) -> Bool {
+  if @before.guarantee is not none { return @after.guarantee == @before.guarantee }
+  if @had_passed(1) { @after.guarantee == @before.guests.count } else { @after.guarantee is none }
+}
+
+pub fn Change.keeps_what_is_closed(self) -> Bool {
+  (not @had_passed(2) or @after.guests.count == @before.guests.count)
+    and (not @had_passed(3) or (@after.guests == @before.guests and @after.staff == @before.staff))
+}
+
+pub fn Change.keeps_cutoffs(self) -> Bool {
+  @keeps_cutoff(1) and @keeps_cutoff(2) and @keeps_cutoff(3)
+}
+
+// One that has passed stays where it is, and in force. Any other is still ahead.
+fn Change.keeps_cutoff(self, number: Int) -> Bool {
+  is_in_force = @after.stage.cutoffs_passed >= number
+  if @had_passed(number) {
+    is_in_force and cutoff(@after, number) == cutoff(@before, number)
+  } else {
+    not is_in_force and cutoff(@after, number) > @now
+  }
+}
+
+pub fn Change.keeps_to_roles(self, by_host: Bool, by_coordinator: Bool) -> Bool {
+  (by_host or @after.guests == @before.guests)
+    and (by_coordinator or (@after.staff == @before.staff and @after.schedule == @before.schedule))
+}

@@ -1,0 +1,97 @@
+// These tests break each rule in `State.rules` on purpose. The routes never do, so nothing else
+// would notice if a rule were weakened.
+import ./event as banquet
+import ./meals { Count, Meals, Party }
+import ./schedule { Schedule }
+
+fn hour(number: Int) -> Moment { Moment.epoch() + 1h * number }
+
+fn party(standard: Count, vegan: Count = 0) -> Party {
+  meals.party_of(standard + vegan, Meals { standard, vegan }) else panic("they add up")
+}
+
+// An event with 100 guests, whose cutoffs are at this hour, and at hours 20 and 30.
+fn gala(guarantee_hour: Int = 10) -> Event {
+  schedule = Schedule {
+    guarantee_at: hour(guarantee_hour),
+    count_closes_at: hour(20),
+    diets_close_at: hour(30),
+    starts_at: hour(40),
+  }
+
+  banquet.book("Gala", schedule, hour(0)).with_guests(party(100), hour(0))
+}
+
+// The name of the first rule that an edit breaks, or "", starting from a State with Ann's gala.
+fn broken_by(user: Str, at_hour: Int, make_edit: fn(edit State) fails banquet.Refusal) -> Text {
+  var before = State {}
+  for host in ["ann", "bo"] {
+    before.people.put(host, Person { name: host, role: :host, token_hash: none })
+  }
+
+  before.events.put("gala", Private("ann", gala()))
+  role: Role = if user == "cora" { :coordinator } else { :host }
+  var after = copy before, tx = saved_state.fake_tx(user, hour(at_hour), role.rank)
+  make_edit(edit after)
+  saved_state.run_rules(before, after, edit tx)
+  if tx.broken_rule is some(rule) { "{rule.text()}" } else { "" }
+}
+
+fn broken_by_saving(user: Str, at_hour: Int, event: Event) -> Text {
+  broken_by(user, at_hour, state => state.events.put("gala", Private("ann", event)))
+}
+
+test "only a coordinator changes people" {
+  expect broken_by("cora", 0, state => state.people.remove("bo")) == ""
+  expect broken_by("ann", 0, state => state.people.remove("bo")).contains("people")
+}
+
+test "a coordinator books an event for a host, who keeps it" {
+  expect broken_by("cora", 0, state => state.events.put("new", Private("bo", gala()))) == ""
+  for (user, at_hour, id, host) in [
+    ("bo", 0, "new", "bo"),
+    ("cora", 0, "new", "nobody"),
+    ("cora", 10, "new", "bo"),
+    ("cora", 0, "gala", "bo"),
+  ] {
+    broken = broken_by(user, at_hour, state => state.events.put(id, Private(host, gala())))
+    expect broken.contains("books")
+  }
+}
+
+test "the guarantee is the count at the first cutoff" {
+  expect broken_by_saving("ann", 10, gala().with_guests(party(80), hour(10))) == ""
+
+  backdated = gala().with_guests(party(80), hour(9)).at(hour(10))
+  expect broken_by_saving("ann", 10, backdated).contains("guarantee")
+  expect broken_by_saving("ann", 9, gala().at(hour(10))).contains("guarantee")
+}
+
+test "a closed count or meal doesn't change" {
+  for (user, at_hour, event) in [
+    ("ann", 20, gala().with_guests(party(80), hour(19))),
+    ("ann", 30, gala().with_guests(party(90, 10), hour(29))),
+    ("cora", 30, gala().with_staff(party(5), hour(29))),
+  ] {
+    expect broken_by_saving(user, at_hour - 1, event) == ""
+    expect broken_by_saving(user, at_hour, event.at(hour(at_hour))).contains("closed")
+  }
+}
+
+test "a cutoff is never backdated or reopened" {
+  expect broken_by_saving("cora", 5, gala(guarantee_hour: 6)) == ""
+  expect broken_by_saving("cora", 5, gala(guarantee_hour: 5)).contains("backdated")
+  expect broken_by_saving("cora", 12, gala(guarantee_hour: 11).at(hour(12))).contains("backdated")
+  expect broken_by_saving("cora", 12, gala().at(hour(20))).contains("backdated")
+}
+
+test "each part of an event is changed by its own role" {
+  for (user, event) in [
+    ("bo", gala().with_guests(party(80), hour(0))),
+    ("cora", gala().with_guests(party(80), hour(0))),
+    ("ann", gala().with_staff(party(5), hour(0))),
+    ("ann", gala(guarantee_hour: 15)),
+  ] {
+    expect broken_by_saving(user, 0, event).contains("role")
+  }
+}
