@@ -64,6 +64,20 @@ pub fn Event.at(self, now: Moment) -> Event {
   Event { ..self, stage, guarantee: some(@guarantee else @guests.count) }
 }
 
+// When the stage next changes, or none after the last cutoff.
+pub fn Event.next_cutoff(self) -> Moment? {
+  claim every now: Moment {
+    (@at(now).stage != @stage) == (result is some(next) and next <= now)
+  }
+
+  match @stage {
+    :open => @schedule.guarantee_at
+    :guaranteed => @schedule.count_closes_at
+    :count_closed => @schedule.diets_close_at
+    :diets_closed => none
+  }
+}
+
 // Sending what's already there always succeeds, so that a retry isn't refused after a cutoff.
 pub fn Event.with_guests(self, guests: Party, now: Moment) -> Event {
   claim fails

@@ -2,6 +2,7 @@
 import error
 import json { Json }
 import server/http { Created, Reply, Request, Response, SignedIn }
+import server/jobs
 import server/private_rows { Private }
 import server/verbs { Verbs }
 import ./access
@@ -18,6 +19,9 @@ pub fn add_routes(edit router: http.Router<Text>) {
   router.read("GET /events/:id", show)
   router.write("PUT /events/:id/guests", revise_guests)
   router.write("PUT /events/:id/staff", revise_staff)
+  router.background(() => {
+    jobs.when_due(database, state => state.events.times(it => it.next_cutoff), State.pass_cutoffs)
+  })
 }
 
 // A Party as it's sent and received. One that's received may not add up.

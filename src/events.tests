@@ -1,4 +1,4 @@
-import server/scenarios { TestClient, day, wait }
+import server/scenarios { TestClient, day, kill, move_clock, start, wait }
 import ./venue { add_person, coordinator, cutoffs, refusal, revision, try_booking, with_server }
 
 with scenarios
@@ -124,5 +124,39 @@ test "guests are their host's to change, and staff plates a coordinator's" {
     for client in [ann.client, kit.client] {
       expect refusal(client.put("{event}/staff", revision(1))) == "403 wrong_role"
     }
+  })
+}
+
+test "cutoffs pass by themselves, and setting the clock back doesn't undo them" {
+  with_server(() => {
+    ann = add_person("ann", "host")
+    event = venue.book(ann)
+    _ = ann.client.put("{event}/guests", revision(100))
+
+    wait(11 * day)
+    expect ann.client.get(event).int_at("guarantee") == 100
+    move_clock(-10 * day)
+    expect ann.client.put("{event}/guests", revision(50)).int_at("billable_guests") == 100
+
+    wait(20 * day)
+    expect ann.client.get(event).text_at("stage") == "count_closed"
+    move_clock(-20 * day)
+    expect refusal(ann.client.put("{event}/guests", revision(60))) == "409 count_closed"
+  })
+}
+
+test "cutoffs that pass while the server is down take effect when it starts" {
+  with_server(() => {
+    ann = add_person("ann", "host")
+    event = venue.book(ann)
+    _ = ann.client.put("{event}/guests", revision(100))
+    kill()
+    wait(31 * day)
+    start([])
+
+    expect refusal(ann.client.put("{event}/guests", revision(50))) == "409 count_closed"
+    wait(2s)
+    closed = ann.client.get(event)
+    expect closed.text_at("stage") == "diets_closed" and closed.int_at("guarantee") == 100
   })
 }

@@ -14,7 +14,11 @@ import ./people
 import ./state { database }
 
 // These are the only ways to look inside a saved event.
-claim never uses private_rows.read_as except [access.read_event, state.State.rules]
+claim never uses private_rows.read_as except [
+  access.read_event,
+  state.State.rules,
+  state.State.pass_cutoffs,
+]
 
 fn add_routes(edit router: http.Router<Text>) {
   people.add_routes(edit router)

@@ -23,17 +23,22 @@ PersonIndexes is store.Indexes<Text, Person> {
   }
 }
 
-pub data EventIndexes { start: store.Index<Moment>, host_and_start: store.Index<(Text, Moment)> }
+pub data EventIndexes {
+  start: store.Index<Moment>,
+  host_and_start: store.Index<(Text, Moment)>,
+  next_cutoff: store.Due,
+}
 
 EventIndexes is store.Indexes<Text, Private<Event>> {
   fn add_keys(edit self, _id: Text, stored: Private<Event>) {
     starts_at = stored.read_for_index(@start).schedule.starts_at
     @start.add(starts_at)
     @host_and_start.add((stored.owner, starts_at))
+    @next_cutoff.add(stored.read_for_index(@next_cutoff).next_cutoff())
   }
 }
 
-// An event's owner is its host. Only access.stet and the rules can look inside one.
+// An event's owner is its host. Only access.stet and this module can look inside one.
 pub type State {
   pub people: store.Table<Text, Person, store.InMemory, PersonIndexes> = store.Table(),
   pub events: store.Table<Text, Private<Event>, store.InMemory, EventIndexes> = store.Table(),
@@ -42,6 +47,15 @@ pub type State {
 pub State is store.Tables
 
 pub const database = saved_state.Database<State>.new()
+
+// Saves an event's new stage as a cutoff passes. Revisions don't wait for this, since each checks
+// the time itself. But reads show only what's saved, so that a guarantee which anyone has seen is
+// final, even if an earlier revision was still being saved or the clock is later set back.
+pub fn State.pass_cutoffs(edit self, edit tx: Tx, id: Str) {
+  tx.allow_when_full()
+  stored = @events.get(id) else panic("an event that's due is there")
+  @events.put(id, Private(stored.owner, open(stored).at(tx.now)))
+}
 
 pub State is saved_state.Stored {
   // A token may be revoked while a request that used it is still running.
