@@ -19,7 +19,7 @@ pub type Event {
 pub Event is Equal
 pub Event is store.Row
 
-pub type Refusal = cutoff_in_past | count_closed | diets_closed
+pub type Refusal = cutoff_in_past | cutoff_passed | count_closed | diets_closed
 
 // A new event has nobody in it, until its host sends a count.
 pub fn book(name: Str, schedule: Schedule, now: Moment) -> Event {
@@ -103,6 +103,39 @@ pub fn Event.with_staff(self, staff: Party, now: Moment) -> Event {
   current = @at(now)
   if current.stage is :diets_closed and staff != @staff { fail Refusal.diets_closed }
   Event { ..current, staff }
+}
+
+pub fn Event.with_schedule(self, schedule: Schedule, now: Moment) -> Event {
+  claim succeeds
+    == ((if @is_guaranteed(now) {
+      schedule.guarantee_at == @schedule.guarantee_at
+    } else {
+      schedule.guarantee_at > now
+    })
+      and (if @is_count_closed(now) {
+        schedule.count_closes_at == @schedule.count_closes_at
+      } else {
+        schedule.count_closes_at > now
+      })
+      and (if @are_diets_closed(now) {
+        schedule.diets_close_at == @schedule.diets_close_at
+      } else {
+        schedule.diets_close_at > now
+      }))
+
+  claim if succeeds { result == Event { ..@at(now), schedule } }
+
+  current = @at(now)
+  passed = current.stage.cutoffs_passed
+  check_move(@schedule.guarantee_at, schedule.guarantee_at, passed >= 1, now)
+  check_move(@schedule.count_closes_at, schedule.count_closes_at, passed >= 2, now)
+  check_move(@schedule.diets_close_at, schedule.diets_close_at, passed >= 3, now)
+  Event { ..current, schedule }
+}
+
+fn check_move(from: Moment, to: Moment, has_passed: Bool, now: Moment) {
+  if has_passed and to != from { fail Refusal.cutoff_passed }
+  if not has_passed and to <= now { fail Refusal.cutoff_in_past }
 }
 
 pub fn Event.billable_guests(self) -> Count {

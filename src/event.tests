@@ -58,3 +58,12 @@ test "a clock that's set back reopens nothing" {
   expect gala().at(hour(20)).with_guests(party(50), hour(1)) fails :count_closed
   expect gala().at(hour(30)).with_guests(party(90, 10), hour(1)) fails :diets_closed
 }
+
+test "a cutoff moves only while it's ahead, and only to a time that's ahead" {
+  expect gala().with_schedule(cutoffs(15, 20, 30), hour(10) - 1ms).at(hour(14)).guarantee is none
+  expect gala().with_schedule(cutoffs(5, 20, 30), hour(5)) fails :cutoff_in_past
+  expect gala().with_schedule(cutoffs(15, 20, 30), hour(10)) fails :cutoff_passed
+  expect gala().with_schedule(cutoffs(10, 25, 35), hour(15)).guarantee == 100
+  expect gala().with_schedule(cutoffs(10, 25, 35), hour(20)) fails :cutoff_passed
+  expect gala().with_schedule(cutoffs(10, 20, 35), hour(30)) fails :cutoff_passed
+}

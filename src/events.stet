@@ -19,6 +19,7 @@ pub fn add_routes(edit router: http.Router<Text>) {
   router.read("GET /events/:id", show)
   router.write("PUT /events/:id/guests", revise_guests)
   router.write("PUT /events/:id/staff", revise_staff)
+  router.write("PUT /events/:id/schedule", reschedule)
   router.background(() => {
     jobs.when_due(database, state => state.events.times(it => it.next_cutoff), State.pass_cutoffs)
   })
@@ -68,6 +69,7 @@ fn describe(id: Str, host: Str, event: Event) -> EventResponse {
 fn explain(refusal: Refusal) -> error.Error {
   match refusal {
     :cutoff_in_past => error.new(422, "a cutoff has to be in the future", code: "cutoff_in_past")
+    :cutoff_passed => error.conflict("a cutoff that has passed can't move", code: "cutoff_passed")
     :count_closed => error.conflict("the guest count is closed", code: "count_closed")
     :diets_closed => error.conflict("meals are closed", code: "diets_closed")
   }
@@ -142,5 +144,12 @@ fn revise_staff(caller: SignedIn<Text>, request: Request, id: Str, staff: Headco
   database.write(request, caller, (state, tx) => {
     viewer = access.writer_for(tx, :plan_event)
     revise(edit state, viewer, id, event => event.with_staff(staff.party(), tx.now))
+  })
+}
+
+fn reschedule(caller: SignedIn<Text>, request: Request, id: Str, schedule: Schedule) -> Response {
+  database.write(request, caller, (state, tx) => {
+    viewer = access.writer_for(tx, :plan_event)
+    revise(edit state, viewer, id, event => event.with_schedule(schedule, tx.now))
   })
 }

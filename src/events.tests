@@ -160,3 +160,25 @@ test "cutoffs that pass while the server is down take effect when it starts" {
     expect closed.text_at("stage") == "diets_closed" and closed.int_at("guarantee") == 100
   })
 }
+
+test "a coordinator moves the cutoffs that are still ahead" {
+  with_server(() => {
+    ann = add_person("ann", "host")
+    event = venue.book(ann)
+    _ = ann.client.put("{event}/guests", revision(100))
+    path = "{event}/schedule"
+    expect refusal(ann.client.put(path, cutoffs(15, 20, 30))) == "403 wrong_role"
+    expect refusal(coordinator().put(path, cutoffs(-1, 20, 30))) == "422 cutoff_in_past"
+    expect coordinator().put(path, cutoffs(2, 20, 30)).status() == 200
+
+    wait(3 * day)
+    expect ann.client.get(event).int_at("guarantee") == 100
+    expect refusal(coordinator().put(path, cutoffs(10, 20, 30))) == "409 cutoff_passed"
+
+    // These days fall in the year 9966.
+    distant = cutoffs(2, 2_900_000, 2_900_001, starts: 2_900_001)
+    expect coordinator().put(path, distant).json_at("schedule") == distant
+    wait(30 * day)
+    expect ann.client.put("{event}/guests", revision(90)).int_at("billable_guests") == 100
+  })
+}
