@@ -20,6 +20,7 @@ pub fn add_routes(edit router: http.Router<Text>) {
   router.write("PUT /events/:id/guests", revise_guests)
   router.write("PUT /events/:id/staff", revise_staff)
   router.write("PUT /events/:id/schedule", reschedule)
+  router.write("DELETE /events/:id", remove)
   router.background(() => {
     jobs.when_due(database, state => state.events.times(it => it.next_cutoff), State.pass_cutoffs)
   })
@@ -151,5 +152,19 @@ fn reschedule(caller: SignedIn<Text>, request: Request, id: Str, schedule: Sched
   database.write(request, caller, (state, tx) => {
     viewer = access.writer_for(tx, :plan_event)
     revise(edit state, viewer, id, event => event.with_schedule(schedule, tx.now))
+  })
+}
+
+// This is for a booking that was a mistake or fell through. Once there's a guarantee, the host owes
+// it, so the event stays.
+fn remove(caller: SignedIn<Text>, request: Request, id: Str) -> Response {
+  database.write(request, caller, (state, tx) => {
+    booking = access.booking(state, access.writer_for(tx, :plan_event), id)
+    if booking.event.is_guaranteed(tx.now) {
+      fail error.conflict("an event with a guarantee can't be removed", code: "guaranteed")
+    }
+
+    state.events.remove(id)
+    http.empty(204)
   })
 }

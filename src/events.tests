@@ -182,3 +182,16 @@ test "a coordinator moves the cutoffs that are still ahead" {
     expect ann.client.put("{event}/guests", revision(90)).int_at("billable_guests") == 100
   })
 }
+
+test "an event can be removed until it has a guarantee" {
+  with_server(() => {
+    ann = add_person("ann", "host")
+    (mistake, kept) = (venue.book(ann), venue.book(ann))
+    expect refusal(ann.client.delete(mistake)) == "403 wrong_role"
+    expect coordinator().delete(mistake).status() == 204
+    expect ann.client.get(mistake).status() == 404
+
+    wait(11 * day)
+    expect refusal(coordinator().delete(kept)) == "409 guaranteed"
+  })
+}

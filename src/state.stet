@@ -73,7 +73,7 @@ pub State is saved_state.Stored {
     proved require kept_people
 
     booked_properly = events.all_changes(before.events, (_, old_row, new_row) => {
-      row = new_row else return false
+      row = new_row else return true
       if old_row is some(was) { return row.owner == was.owner }
       event = open(row)
       by_coordinator
@@ -85,6 +85,16 @@ pub State is saved_state.Stored {
     kept_booking =
       tx.keeps_rule("a coordinator books an event for a host, who keeps it", booked_properly)
     proved require kept_booking
+
+    removed_in_time = events.all_changes(before.events, (_, old_row, new_row) => {
+      (some(was), none) = (old_row, new_row) else return true
+      event = open(was)
+      by_coordinator and event.guarantee is none and tx.now < event.schedule.guarantee_at
+    })
+
+    kept_removal =
+      tx.keeps_rule("only a coordinator removes an event, and only an open one", removed_in_time)
+    proved require kept_removal
 
     guarantee_holds = all_revisions(before, after, tx.now, (_, it) => it.keeps_guarantee())
     kept_guarantee =

@@ -59,6 +59,12 @@ test "a coordinator books an event for a host, who keeps it" {
   }
 }
 
+test "only a coordinator removes an event, and only an open one" {
+  expect broken_by("cora", 9, state => state.events.remove("gala")) == ""
+  expect broken_by("cora", 10, state => state.events.remove("gala")).contains("removes")
+  expect broken_by("ann", 9, state => state.events.remove("gala")).contains("removes")
+}
+
 test "the guarantee is the count at the first cutoff" {
   expect broken_by_saving("ann", 10, gala().with_guests(party(80), hour(10))) == ""
 
