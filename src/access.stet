@@ -9,6 +9,7 @@ import server/saved_state { Tx }
 import ./event { Event }
 import ./role as roles { Role }
 import ./state { database, State }
+import ./totals { Totals }
 
 // Coordinators' tokens come from a setting, and everyone else's are in the store.
 pub fn sign_in(coordinators: config.Tokens, request: http.SignInRequest) -> auth.SignIn<Text> {
@@ -24,13 +25,14 @@ pub fn sign_in(coordinators: config.Tokens, request: http.SignInRequest) -> auth
   })
 }
 
-pub type Action = manage_people | plan_event | see_event | revise_guests
+pub type Action = manage_people | plan_event | see_event | revise_guests | see_totals
 
 table may(role: Role, action: Action) -> Bool {
-  :coordinator          | :manage_people or :plan_event => true
-  :coordinator or :host | :see_event                    => true
-  :host                 | :revise_guests                => true
-  _                     | _                             => false
+  :coordinator             | :manage_people or :plan_event => true
+  :coordinator or :host    | :see_event                    => true
+  :host                    | :revise_guests                => true
+  :coordinator or :kitchen | :see_totals                   => true
+  _                        | _                             => false
 }
 
 // Who is asking. The fields are private, so that handlers can't test a role themselves.
@@ -68,6 +70,14 @@ pub fn read_event(viewer: Viewer, stored: Private<Event>) -> Event? {
     :coordinator => stored.read(private_rows.read_as(stored.owner))
     :kitchen => none
   }
+}
+
+// Returns none unless the viewer works for the venue.
+pub fn read_totals(viewer: Viewer, id: Str, stored: Private<Event>) -> Totals? {
+  claim (result is not none) == (viewer.role is :kitchen | :coordinator)
+
+  if not may(viewer.role, :see_totals) { return none }
+  totals.totals_of(id, try stored.read(private_rows.read_as(stored.owner)))
 }
 
 pub data Booking { host: Text, event: Event }

@@ -10,12 +10,14 @@ import server/private_rows
 import server/saved_state
 import ./access
 import ./events
+import ./kitchen
 import ./people
 import ./state { database }
 
 // These are the only ways to look inside a saved event.
 claim never uses private_rows.read_as except [
   access.read_event,
+  access.read_totals,
   state.State.rules,
   state.State.pass_cutoffs,
 ]
@@ -23,6 +25,7 @@ claim never uses private_rows.read_as except [
 fn add_routes(edit router: http.Router<Text>) {
   people.add_routes(edit router)
   events.add_routes(edit router)
+  kitchen.add_routes(edit router)
   router.health("/healthz", () => true)
 }
 

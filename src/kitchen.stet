@@ -1,0 +1,40 @@
+// The routes from which the kitchen reads what to cook.
+import error
+import json { Json }
+import server/http { Request, SignedIn }
+import server/verbs { Verbs }
+import ./access
+import ./paging { PageSize }
+import ./state { database }
+import ./totals { Totals }
+
+pub fn add_routes(edit router: http.Router<Text>) {
+  router.read("GET /totals", list)
+  router.read("GET /events/:id/totals", show)
+}
+
+fn show(caller: SignedIn<Text>, request: Request, id: Str) -> Totals {
+  database.read(request, state => {
+    viewer = access.viewer_for(caller, :see_totals)
+    error.found(access.read_totals(viewer, id, error.found(state.events.get(id))))
+  })
+}
+
+// The events that start at `from` or later, and before `until`.
+data Wanted is http.Query { from: Moment?, until: Moment?, cursor: Text = "", limit: PageSize = 50 }
+
+data TotalsResponse { totals: List<Totals>, next: Text? }
+TotalsResponse is Json { writes_null = true }
+
+fn list(caller: SignedIn<Text>, request: Request, wanted: Wanted) -> TotalsResponse {
+  database.read(request, state => {
+    viewer = access.viewer_for(caller, :see_totals)
+    var rows = state.events.all_by(it => it.start)
+    if wanted.from is some(from) { rows = rows.from(from) }
+    if wanted.until is some(until) { rows = rows.before(until) }
+
+    page =
+      rows.page(wanted.cursor, wanted.limit, (id, stored) => access.read_totals(viewer, id, stored))
+    TotalsResponse { totals: page.items, next: page.next }
+  })
+}

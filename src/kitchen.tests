@@ -1,0 +1,54 @@
+import server/scenarios { TestClient, day, wait }
+import ./venue { add_person, book, coordinator, day_at, refusal, revision, with_server }
+
+with scenarios
+
+test "a late reduction shrinks what the kitchen cooks, but not the bill" {
+  with_server(() => {
+    (ann, kit) = (add_person("ann", "host"), add_person("kit", "kitchen").client)
+    event = book(ann)
+    _ = ann.client.put("{event}/guests", revision(90, 10))
+    _ = coordinator().put("{event}/staff", revision(6, 2))
+    expect kit.get("{event}/totals").int_at("total_meals") == 108
+
+    wait(11 * day)
+    expect ann.client.put("{event}/guests", revision(75, 5)).int_at("billable_guests") == 100
+    sheet = kit.get("{event}/totals")
+    expect sheet.int_at("guest_seats") == 80 and sheet.int_at("staff_plates") == 8
+    expect sheet.int_at("total_meals") == 88
+    expect sheet.json_at("meals")
+      == `{"standard":81,"vegetarian":0,"vegan":7,"gluten_free":0,"halal":0,"kosher":0}`
+    expect coordinator().get("{event}/totals").body == sheet.body
+    expect kit.get("/events/nothing/totals").status() == 404
+
+    for path in ["/totals", "{event}/totals"] {
+      expect refusal(ann.client.get(path)) == "403 wrong_role"
+    }
+  })
+}
+
+// Follows the cursor through pages of one event each.
+fn names_listed(client: TestClient, query: Str) -> List<Text> {
+  var names = List<Text>(), cursor = ""
+  loop {
+    page = client.get("/totals?limit=1&cursor={cursor}&{query}")
+    if page.int_at("totals.size") > 0 { names.push(page.text_at("totals.0.name")) }
+    if page.json_at("next") == "null" { return names }
+    cursor = page.text_at("next")
+  }
+}
+
+test "the kitchen lists the events in a range of dates" {
+  with_server(() => {
+    (ann, kit) = (add_person("ann", "host"), add_person("kit", "kitchen").client)
+    for (name, starts) in [("c", 42), ("a", 40), ("b", 41), ("b", 41)] {
+      _ = book(ann, name, starts)
+    }
+
+    expect names_listed(kit, "") == ["a", "b", "b", "c"]
+    expect names_listed(kit, "from={day_at(41)}") == ["b", "b", "c"]
+    expect names_listed(kit, "from={day_at(41)}&until={day_at(42)}") == ["b", "b"]
+    expect names_listed(kit, "from={day_at(42)}&until={day_at(40)}").is_empty()
+    expect kit.get("/totals?from=soon").status() == 400
+  })
+}

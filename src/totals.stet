@@ -1,0 +1,41 @@
+// The part of an event that the kitchen sees. It has nothing about the host or the bill.
+import json { Json }
+import ./event { Event }
+import ./meals { Meals }
+import ./schedule { Stage }
+
+pub data Totals is Json {
+  id: Text,
+  name: Text,
+  starts_at: Moment,
+  diets_close_at: Moment,
+  stage: Stage,
+  guest_seats: Int,
+  staff_plates: Int,
+  meals: Meals,
+  total_meals: Int,
+}
+
+pub fn totals_of(id: Str, event: Event) -> Totals {
+  // The kitchen cooks for those who are coming, and not for the guarantee.
+  claim result.guest_seats == event.guests.count and result.staff_plates == event.staff.count
+  claim result.meals.by_diet().sum()
+    == result.total_meals
+    == result.guest_seats + result.staff_plates
+  claim every diet, plates in result.meals.by_diet() {
+    plates == event.guests.meals.by_diet()[diet] + event.staff.meals.by_diet()[diet]
+  }
+
+  to_cook = meals.combined(event.guests, event.staff)
+  Totals {
+    id,
+    name: event.name,
+    starts_at: event.schedule.starts_at,
+    diets_close_at: event.schedule.diets_close_at,
+    stage: event.stage,
+    guest_seats: event.guests.count,
+    staff_plates: event.staff.count,
+    meals: to_cook,
+    total_meals: to_cook.total(),
+  }
+}
