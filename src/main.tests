@@ -1,0 +1,103 @@
+// Tests of the whole server: who may call what, races and failures.
+import tasks
+import server/access_test { Customer }
+import server/request_search
+import server/scenarios { set_disk_fault, wait }
+import ./venue { add_person, book, coordinator, cutoffs, day_at, revision, with_server }
+
+with scenarios
+
+// A customer is one host. The venue's staff serve them all.
+fn set_up_customer(name: Str) -> Customer {
+  (host, kit) = (add_person(name, "host"), add_person("cook for {name}", "kitchen").client)
+  event = book(host, "{name}'s gala")
+  every_diet = `{"standard":1,"vegetarian":1,"vegan":1,"gluten_free":1,"halal":1,"kosher":1}`
+  _ = host.client.put("{event}/guests", "\{\"count\":6,\"meals\":{every_diet}}")
+  _ = coordinator().put("{event}/staff", revision(1))
+  _ = coordinator().put("{event}/schedule", cutoffs(1, 2, 3))
+
+  Customer {
+    people: [host.client],
+    staff: [coordinator(), kit],
+    staff_only: [
+      "/people/*",
+      "/totals",
+      "POST /events",
+      "DELETE /events/:id",
+      "/events/:id/staff",
+      "/events/:id/schedule",
+      "/events/:id/totals",
+    ],
+    refused: [(kit, "/* except /totals /events/:id/totals /healthz")],
+  }
+}
+
+test "each route keeps hosts apart" {
+  set_time_limit(5m)
+  access_test.run(with_server, set_up_customer)
+}
+
+test "no sequence of requests breaks a rule" (seed: request_search.Seed) {
+  set_time_limit(5m)
+  request_search.run(with_server, seed, set_up_customer)
+}
+
+test "revisions that arrive together are each applied whole" {
+  with_server(() => {
+    (ann, kit) = (add_person("ann", "host"), add_person("kit", "kitchen").client)
+    event = book(ann)
+    replies = simulate(only: [], () => tasks.map_index(4, i => match i {
+      0 => ann.client.put("{event}/guests", revision(10, 1))
+      1 => ann.client.put("{event}/guests", revision(20, 2))
+      2 => coordinator().put("{event}/staff", revision(300))
+      else => kit.get("{event}/totals")
+    }))
+
+    expect replies.all(reply => reply.status() == 200)
+    expect replies[3].int_at("total_meals") is 0 | 11 | 22 | 300 | 311 | 322
+    sheet = kit.get("{event}/totals")
+    expect (sheet.int_at("total_meals"), sheet.int_at("meals.vegan")) is (311, 1) | (322, 2)
+  })
+}
+
+test "when a reduction races the first cutoff, everyone is told the same guarantee" {
+  with_server(() => {
+    ann = add_person("ann", "host")
+    event = book(ann)
+    _ = ann.client.put("{event}/guests", revision(100))
+    wait(day_at(10) - Clock.now() - 1s)
+
+    // The reduction is saved slowly, so a read can come after the cutoff and before it's on disk.
+    sent_after = each(900ms, 1100ms)
+    set_disk_fault(:slow(300ms))
+    replies = simulate(only: [], () => tasks.map_index(3, i => {
+      wait(if i == 0 { sent_after } else { 1050ms * i })
+      if i == 0 { ann.client.put("{event}/guests", revision(80)) } else { ann.client.get(event) }
+    }))
+
+    wait(1m)
+    guarantee = if replies[0].text_at("stage") == "open" { "80" } else { "100" }
+    expect ann.client.get(event).json_at("guarantee") == guarantee
+    expect replies.all(reply => ["null", guarantee].has(reply.json_at("guarantee")))
+  })
+}
+
+test "whatever fails, an acknowledged revision is kept, and so is the guarantee" {
+  with_server(() => {
+    ann = add_person("ann", "host")
+    event = book(ann)
+    _ = ann.client.put("{event}/guests", revision(100))
+    wait(day_at(10) - Clock.now() - 1s)
+
+    reply = simulate(() => {
+      wait(2s)
+      ann.client.put("{event}/guests", revision(70, 10))
+    })
+
+    wait(2m)
+    saved = ann.client.get(event)
+    guests = (saved.int_at("guests.count"), saved.int_at("guests.meals.vegan"))
+    expect guests == (80, 10) or (guests == (100, 0) and reply.end is not :status(200))
+    expect saved.int_at("guarantee") == 100 and saved.int_at("billable_guests") == 100
+  })
+}
