@@ -1,4 +1,7 @@
-import server/scenarios { TestClient, anonymous, as_user, count_files_containing, kill, start }
+import tasks
+import server/scenarios {
+  TestClient, anonymous, as_user, count_files_containing, kill, start, wait,
+}
 import ./venue { add_person, coordinator, refusal, with_server }
 
 with scenarios
@@ -75,5 +78,27 @@ test "people are listed in pages" {
     second = coordinator().get("/people?limit=1&cursor={first.text_at("next")}")
     expect ids.sorted() == [first.text_at("people.0.id"), second.text_at("people.0.id")]
     expect second.json_at("next") == "null"
+  })
+}
+
+test "a revision that's under way when its token is revoked isn't saved" {
+  with_server(() => {
+    ann = add_person("ann", "host")
+    event = venue.book(ann)
+
+    // `check_caller` refuses the quick one. The library turns the slow one away itself, before the
+    // handler starts.
+    (upload, refused) = each((1s, 401), (10s, 503))
+    statuses = tasks.map_index(2, i => {
+      if i == 0 {
+        return ann.client.with_slow_body(upload).put("{event}/guests", venue.revision(5)).status()
+      }
+
+      wait(upload / 2)
+      coordinator().delete("/people/{ann.id}/token").status()
+    })
+
+    expect statuses == [refused, 204]
+    expect coordinator().get(event).int_at("guests.count") == 0
   })
 }
