@@ -40,6 +40,8 @@ pub check Viewer { id: Text, role: Role }
 
 // Fails with 403 unless the caller's role allows the action.
 pub fn viewer_for(caller: http.SignedIn<Text>, action: Action) -> Viewer {
+  claim if succeeds { result.id == caller.id and result.role.rank == caller.role }
+
   admit(caller.id, caller.role, action)
 }
 
