@@ -22,3 +22,17 @@
 6. Only an event's host changes its guests, and only coordinators change its cutoffs and staff
    plates. No host sees another's event, and the kitchen changes nothing.
 7. A change that was acknowledged survives a crash.
+
+## Other rules
+- A passed cutoff is saved, so setting the machine's clock back doesn't reopen it. A clock that
+  jumps ahead therefore closes cutoffs for good.
+- A revision is judged by when its turn comes to be saved, and not by when it was sent. Reads show
+  only what's saved, so they may show a new stage a moment after its cutoff.
+- An event whose host has sent no count by the first cutoff has a guarantee of 0.
+- Sending the guests or staff plates that are already there succeeds at any stage.
+- When two revisions of the same part overlap, the one that's saved last stands.
+- `starts_at` may be changed at any stage, as long as it isn't before `diets_close_at`.
+- An event keeps its name and its host. People are never deleted, and only their tokens end.
+- Every coordinator manages every event, and all kitchen staff see every event's totals.
+- Whoever issues a token sees it, so a coordinator could act as a host by replacing theirs.
+- A name has 1 to 200 characters. An event has up to 1,000,000 guests, and as many staff plates.

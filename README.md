@@ -1,4 +1,92 @@
 # Banquet Headcount Lock
 
-An HTTP service where banquet hosts revise guest counts and diets until staged cutoffs. SPEC.md
-describes it.
+An HTTP service where banquet hosts revise guest counts and diets until staged cutoffs, while the
+venue keeps meal totals and the guaranteed minimum straight.
+
+| Stage | Begins at | Guarantee | Guest count | Diets and staff plates |
+|-|-|-|-|-|
+| `open` | booking | none yet | may change | may change |
+| `guaranteed` | `guarantee_at` | the count at that moment | may change | may change |
+| `count_closed` | `count_closes_at` | fixed | closed | may change |
+| `diets_closed` | `diets_close_at` | fixed | closed | closed |
+
+Coordinators can't make exceptions after a cutoff, but may move one that's still ahead. The diets
+are `standard`, `vegetarian`, `vegan`, `gluten_free`, `halal` and `kosher`. NOTES.md has the finer
+rules, and the questions that the spec leaves open.
+
+## Running it
+
+    stet build
+    export CORA=$(openssl rand -hex 16)
+    COORDINATOR_TOKENS=cora:$CORA tmp/main &
+
+`COORDINATOR_TOKENS` lists each coordinator as `name:token`, with commas between them. `HOST` and
+`PORT` say where to listen (127.0.0.1:8080), and `DATA` is the folder for the data (`data`).
+
+Once it's listening, this adds a host, books their event, and fills it in:
+
+    call() { curl -s -H "Authorization: Bearer $1" -X "$2" "127.0.0.1:8080$3" ${4:+--json "$4"}; }
+
+    ANN=$(call $CORA POST /people '{"name": "Ann", "role": "host"}')
+    EVENT=$(call $CORA POST /events '{"name": "Spring gala", "host": '$(jq .id <<<"$ANN")',
+      "schedule": {"guarantee_at": "2040-05-01T12:00:00Z", "count_closes_at": "2040-05-08T12:00:00Z",
+        "diets_close_at": "2040-05-12T12:00:00Z", "starts_at": "2040-05-15T18:00:00Z"}}' | jq -r .id)
+
+    call $(jq -r .token <<<"$ANN") PUT /events/$EVENT/guests \
+      '{"count": 100, "meals": {"standard": 90, "vegan": 10}}'
+    call $CORA PUT /events/$EVENT/staff '{"count": 8, "meals": {"standard": 8}}'
+    call $CORA GET /events/$EVENT/totals
+
+## Routes
+
+| Route | Who | What it does |
+|-|-|-|
+| `POST /people` | coordinator | Adds a `host` or a `kitchen` worker, and shows their token once |
+| `GET /people` | coordinator | Lists them |
+| `POST`, `DELETE /people/:id/token` | coordinator | Replaces or revokes a token |
+| `POST /events` | coordinator | Books an event for a host |
+| `GET /events`, `GET /events/:id` | coordinator, its host | Shows events, with `guarantee` and `billable_guests` |
+| `PUT /events/:id/guests` | its host | Replaces the guests' `count` and `meals`. A diet that's left out is 0 |
+| `PUT /events/:id/staff` | coordinator | The same for staff plates |
+| `PUT /events/:id/schedule` | coordinator | Replaces the four times |
+| `DELETE /events/:id` | coordinator | Removes an event that has no guarantee yet |
+| `GET /events/:id/totals` | kitchen, coordinator | Shows the meals to cook, by diet |
+| `GET /totals` | kitchen, coordinator | The same for each event that starts at or after `from` and before `until`, both optional |
+| `GET /healthz` | anyone | Says whether the server is ready |
+
+Events are listed by start time. A list takes `limit` (1 to 200, or 50 if it's left out) and
+`cursor`, which is the previous page's `next`. A write that repeats an `Idempotency-Key` header isn't
+done again.
+
+A refusal is `{"error": CODE, "message": …}`, and changes nothing:
+
+| Status | When |
+|-|-|
+| 400 | The input is malformed, as with an unknown diet or times that are out of order |
+| 401, 403 | The token is missing or unknown, or `wrong_role` |
+| 404 | There's no such event or person, or the event is another host's |
+| 409 | `count_closed`, `diets_closed`, `cutoff_passed`, or `guaranteed` for a removal |
+| 422 | `meals_mismatch`, `cutoff_in_past` or `unknown_host` |
+
+## What's proved and what's tested
+
+Proved of every route and job, and also checked on each change before it's saved:
+- The guarantee is the guest count at the first cutoff. It never changes afterward, and its event
+  can't be removed.
+- The guest count doesn't change from the second cutoff on, nor any meal from the third.
+- A cutoff is never set in the past, and one that has passed is never moved or reopened.
+- Only an event's host changes its guests, and only coordinators change staff plates, schedules and
+  people, or book and remove events.
+
+Proved of the functions that the routes call:
+- In every event, the guests' meals add up to their count and the staff's to theirs. The kitchen's
+  totals are those two added diet by diet, so they add up to guest seats plus staff plates.
+- The billable count is the greater of the guarantee and the current guest count.
+- A revision that adds up is refused only if it changes something that's closed.
+- A whole event is read out only for its host or a coordinator, and its totals only for the kitchen
+  or a coordinator.
+
+Only tested: which caller a token belongs to, that each route passes on the request's values and
+responds with the right ones, lists and their pages, that cutoffs show up on time in reads, and that
+acknowledged changes survive crashes, power failures and races. The tests include a comparison with a
+model of the spec. The proofs trust the server library's store, and the machine's clock.
