@@ -39,11 +39,11 @@ pub fn Event.is_guaranteed(self, now: Moment) -> Bool {
   @stage is not :open or now >= @schedule.guarantee_at
 }
 
-pub fn Event.is_count_closed(self, now: Moment) -> Bool {
+spec fn Event.is_count_closed(self, now: Moment) -> Bool {
   @stage is :count_closed | :diets_closed or now >= @schedule.count_closes_at
 }
 
-pub fn Event.are_diets_closed(self, now: Moment) -> Bool {
+spec fn Event.are_diets_closed(self, now: Moment) -> Bool {
   @stage is :diets_closed or now >= @schedule.diets_close_at
 }
 
