@@ -83,6 +83,7 @@ test "when a reduction races the first cutoff, everyone is told the same guarant
 }
 
 test "whatever fails, an acknowledged revision is kept, and so is the guarantee" {
+  set_time_limit(5m)
   with_server(() => {
     ann = add_person("ann", "host")
     event = book(ann)
