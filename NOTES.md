@@ -19,8 +19,8 @@
 4. The guest count can't change from the second cutoff on, nor any meal from the third. Until then,
    a revision that adds up is accepted.
 5. Nobody is locked out by a backdated cutoff, and a cutoff that has passed never reopens.
-6. Only an event's host changes its guests, and only coordinators change its cutoffs and staff
-   plates. No host sees another's event, and the kitchen changes nothing.
+6. Only an event's host changes its guests, so it's booked with none. Only coordinators change its
+   cutoffs and staff plates. No host sees another's event, and the kitchen changes nothing.
 7. A change that was acknowledged survives a crash.
 
 ## Other rules

@@ -86,6 +86,15 @@ pub State is saved_state.Stored {
       tx.keeps_rule("a coordinator books an event for a host, who keeps it", booked_properly)
     proved require kept_booking
 
+    // Guests who came with a booking could become the guarantee, though the host never sent them.
+    booked_empty = events.all_changes(before.events, (_, old_row, new_row) => {
+      (none, some(row)) = (old_row, new_row) else return true
+      open(row).guests.count == 0
+    })
+
+    kept_empty = tx.keeps_rule("a new event has no guests", booked_empty)
+    proved require kept_empty
+
     removed_in_time = events.all_changes(before.events, (_, old_row, new_row) => {
       (some(was), none) = (old_row, new_row) else return true
       event = open(was)

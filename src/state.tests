@@ -10,8 +10,8 @@ fn party(standard: Count, vegan: Count = 0) -> Party {
   meals.party_of(standard + vegan, Meals { standard, vegan }) else panic("they add up")
 }
 
-// An event with 100 guests, whose cutoffs are at this hour, and at hours 20 and 30.
-fn gala(guarantee_hour: Int = 10) -> Event {
+// An event with nobody in it, whose cutoffs are at this hour, and at hours 20 and 30.
+fn empty_gala(guarantee_hour: Int = 10) -> Event {
   schedule = Schedule {
     guarantee_at: hour(guarantee_hour),
     count_closes_at: hour(20),
@@ -19,7 +19,12 @@ fn gala(guarantee_hour: Int = 10) -> Event {
     starts_at: hour(40),
   }
 
-  banquet.book("Gala", schedule, hour(0)).with_guests(party(100), hour(0))
+  banquet.book("Gala", schedule, hour(0))
+}
+
+// The same with 100 guests.
+fn gala(guarantee_hour: Int = 10) -> Event {
+  empty_gala(guarantee_hour).with_guests(party(100), hour(0))
 }
 
 // The name of the first rule that an edit breaks, or "", starting from a State with Ann's gala.
@@ -47,16 +52,24 @@ test "only a coordinator changes people" {
 }
 
 test "a coordinator books an event for a host, who keeps it" {
-  expect broken_by("cora", 0, state => state.events.put("new", Private("bo", gala()))) == ""
+  expect broken_by("cora", 0, state => state.events.put("new", Private("bo", empty_gala()))) == ""
   for (user, at_hour, id, host) in [
     ("bo", 0, "new", "bo"),
     ("cora", 0, "new", "nobody"),
     ("cora", 10, "new", "bo"),
     ("cora", 0, "gala", "bo"),
   ] {
-    broken = broken_by(user, at_hour, state => state.events.put(id, Private(host, gala())))
+    broken = broken_by(user, at_hour, state => state.events.put(id, Private(host, empty_gala())))
     expect broken.contains("books")
   }
+
+  guaranteed = Private("bo", empty_gala().at(hour(10)))
+  expect broken_by("cora", 0, state => state.events.put("new", guaranteed)).contains("books")
+}
+
+test "a new event has no guests" {
+  with_one = Private("bo", empty_gala().with_guests(party(1), hour(0)))
+  expect broken_by("cora", 0, state => state.events.put("new", with_one)).contains("no guests")
 }
 
 test "only a coordinator removes an event, and only an open one" {
