@@ -22,6 +22,8 @@
 6. Only an event's host changes its guests, so it's booked with none. Only coordinators change its
    cutoffs and staff plates. No host sees another's event, and the kitchen changes nothing.
 7. A change that was acknowledged survives a crash.
+8. An event keeps its name and its host. People keep their role and are never deleted, and only their
+   tokens end.
 
 ## Other rules
 - A passed cutoff is saved, so setting the machine's clock back doesn't reopen it. A clock that
@@ -32,7 +34,6 @@
 - Sending the guests or staff plates that are already there succeeds at any stage.
 - When two revisions of the same part overlap, the one that's saved last stands.
 - `starts_at` may be changed at any stage, as long as it isn't before `diets_close_at`.
-- An event keeps its name and its host. People are never deleted, and only their tokens end.
 - Every coordinator manages every event, and all kitchen staff see every event's totals.
 - Whoever issues a token sees it, so a coordinator could act as a host by replacing theirs.
 - A name has 1 to 200 characters. An event has up to 1,000,000 guests, and as many staff plates.

@@ -18,6 +18,8 @@ fn cutoff(event: Event, number: Int) -> Moment {
   }
 }
 
+pub fn Change.keeps_name(self) -> Bool { @after.name == @before.name }
+
 pub fn Change.keeps_guarantee(self) -> Bool {
   if @before.guarantee is not none { return @after.guarantee == @before.guarantee }
   if @had_passed(1) { @after.guarantee == @before.guests.count } else { @after.guarantee is none }

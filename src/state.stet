@@ -72,6 +72,15 @@ pub State is saved_state.Stored {
     kept_people = tx.keeps_rule("only a coordinator changes people", people_managed)
     proved require kept_people
 
+    // So an event's host is always there, and is always a host.
+    people_stay = people.all_changes(before.people, (_, old_row, new_row) => {
+      was = old_row else return true
+      new_row?.role == was.role
+    })
+
+    kept_on = tx.keeps_rule("a person is never deleted, and keeps their role", people_stay)
+    proved require kept_on
+
     booked_properly = events.all_changes(before.events, (_, old_row, new_row) => {
       row = new_row else return true
       if old_row is some(was) { return row.owner == was.owner }
@@ -104,6 +113,10 @@ pub State is saved_state.Stored {
     kept_removal =
       tx.keeps_rule("only a coordinator removes an event, and only an open one", removed_in_time)
     proved require kept_removal
+
+    name_holds = all_revisions(before, after, tx.now, (_, it) => it.keeps_name())
+    kept_name = tx.keeps_rule("an event keeps its name", name_holds)
+    proved require kept_name
 
     guarantee_holds = all_revisions(before, after, tx.now, (_, it) => it.keeps_guarantee())
     kept_guarantee =

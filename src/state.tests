@@ -47,8 +47,17 @@ fn broken_by_saving(user: Str, at_hour: Int, event: Event) -> Text {
 }
 
 test "only a coordinator changes people" {
-  expect broken_by("cora", 0, state => state.people.remove("bo")) == ""
+  person = Person { name: "bo", role: :host, token_hash: "a new hash" }
+  id = each("bo", "new")
+  expect broken_by("cora", 0, state => state.people.put(id, person)) == ""
+  expect broken_by("bo", 0, state => state.people.put(id, person)).contains("people")
   expect broken_by("ann", 0, state => state.people.remove("bo")).contains("people")
+}
+
+test "a person is never deleted, and keeps their role" {
+  cook = Person { name: "bo", role: :kitchen, token_hash: none }
+  expect broken_by("cora", 0, state => state.people.remove("bo")).contains("never deleted")
+  expect broken_by("cora", 0, state => state.people.put("bo", cook)).contains("keeps their role")
 }
 
 test "a coordinator books an event for a host, who keeps it" {
@@ -76,6 +85,11 @@ test "only a coordinator removes an event, and only an open one" {
   expect broken_by("cora", 9, state => state.events.remove("gala")) == ""
   expect broken_by("cora", 10, state => state.events.remove("gala")).contains("removes")
   expect broken_by("ann", 9, state => state.events.remove("gala")).contains("removes")
+}
+
+test "an event keeps its name" {
+  renamed = banquet.book("Ball", gala().schedule, hour(0)).with_guests(party(100), hour(0))
+  expect broken_by_saving(each("ann", "cora"), 0, renamed).contains("its name")
 }
 
 test "the guarantee is the count at the first cutoff" {
