@@ -27,14 +27,19 @@ fn gala(guarantee_hour: Int = 10) -> Event {
   empty_gala(guarantee_hour).with_guests(party(100), hour(0))
 }
 
-// The name of the first rule that an edit breaks, or "", starting from a State with Ann's gala.
-fn broken_by(user: Str, at_hour: Int, make_edit: fn(edit State) fails banquet.Refusal) -> Text {
+// The name of the first rule that an edit breaks, or "". Ann's event is `saved` before the edit.
+fn broken_after(
+  saved: Event,
+  user: Str,
+  at_hour: Int,
+  make_edit: fn(edit State) fails banquet.Refusal,
+) -> Text {
   var before = State {}
   for host in ["ann", "bo"] {
     before.people.put(host, Person { name: host, role: :host, token_hash: none })
   }
 
-  before.events.put("gala", Private("ann", gala()))
+  before.events.put("gala", Private("ann", saved))
   role: Role = if user == "cora" { :coordinator } else { :host }
   var after = copy before, tx = saved_state.fake_tx(user, hour(at_hour), role.rank)
   make_edit(edit after)
@@ -42,8 +47,16 @@ fn broken_by(user: Str, at_hour: Int, make_edit: fn(edit State) fails banquet.Re
   if tx.broken_rule is some(rule) { "{rule.text()}" } else { "" }
 }
 
+fn broken_by(user: Str, at_hour: Int, make_edit: fn(edit State) fails banquet.Refusal) -> Text {
+  broken_after(gala(), user, at_hour, make_edit)
+}
+
+fn broken_by_replacing(saved: Event, user: Str, at_hour: Int, event: Event) -> Text {
+  broken_after(saved, user, at_hour, state => state.events.put("gala", Private("ann", event)))
+}
+
 fn broken_by_saving(user: Str, at_hour: Int, event: Event) -> Text {
-  broken_by(user, at_hour, state => state.events.put("gala", Private("ann", event)))
+  broken_by_replacing(gala(), user, at_hour, event)
 }
 
 test "only a coordinator changes people" {
@@ -100,6 +113,15 @@ test "the guarantee is the count at the first cutoff" {
   expect broken_by_saving("ann", 9, gala().at(hour(10))).contains("guarantee")
 }
 
+test "a guarantee that's saved is never lowered, raised or erased" {
+  (saved, at_hour) = (gala().at(hour(10)), each(5, 15))
+  expect broken_by_replacing(saved, "ann", at_hour, saved.with_guests(party(80), hour(15))) == ""
+
+  rewritten = gala().with_guests(party(each(80, 120)), hour(0)).at(hour(10))
+  expect broken_by_replacing(saved, "ann", at_hour, rewritten).contains("guarantee")
+  expect broken_by_replacing(saved, "ann", at_hour, gala()).contains("guarantee")
+}
+
 test "a closed count or meal doesn't change" {
   for (user, at_hour, event) in [
     ("ann", 20, gala().with_guests(party(80), hour(19))),
@@ -116,6 +138,34 @@ test "a cutoff is never backdated or reopened" {
   expect broken_by_saving("cora", 5, gala(guarantee_hour: 5)).contains("backdated")
   expect broken_by_saving("cora", 12, gala(guarantee_hour: 11).at(hour(12))).contains("backdated")
   expect broken_by_saving("cora", 12, gala().at(hour(20))).contains("backdated")
+}
+
+test "the later cutoffs are held as the first is" {
+  for (at_hour, schedule) in [
+    (20, Schedule { ..gala().schedule, count_closes_at: hour(25) }),
+    (20, Schedule { ..gala().schedule, count_closes_at: hour(15) }),
+    (15, Schedule { ..gala().schedule, count_closes_at: hour(15) }),
+    (30, Schedule { ..gala().schedule, diets_close_at: hour(35) }),
+    (25, Schedule { ..gala().schedule, diets_close_at: hour(25) }),
+  ] {
+    moved = gala().with_schedule(schedule, hour(12))
+    expect broken_by_saving("cora", 12, moved) == ""
+    expect broken_by_saving("cora", at_hour, moved.at(hour(at_hour))).contains("backdated")
+  }
+}
+
+test "the rules hold to a saved stage when the clock is set back" {
+  closed = gala().at(hour(30))
+  for (user, event, rule) in [
+    ("ann", gala().with_guests(party(80), hour(10)).at(hour(30)), "closed"),
+    ("ann", gala().with_guests(party(90, 10), hour(10)).at(hour(30)), "closed"),
+    ("cora", gala().with_staff(party(5), hour(10)).at(hour(30)), "closed"),
+    ("cora", gala().at(hour(20)), "reopened"),
+  ] {
+    expect broken_by_replacing(closed, user, 0, event).contains(rule)
+  }
+
+  expect broken_after(closed, "cora", 0, state => state.events.remove("gala")).contains("removes")
 }
 
 test "each part of an event is changed by its own role" {
