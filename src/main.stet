@@ -22,6 +22,8 @@ claim never uses private_rows.read_as except [
   state.State.pass_cutoffs,
 ]
 
+claim never uses private_rows.Private.read_for_index except [state.EventIndexes.add_keys]
+
 fn add_routes(edit router: http.Router<Text>) {
   people.add_routes(edit router)
   events.add_routes(edit router)
