@@ -1,5 +1,5 @@
 import server/scenarios { TestClient, day, wait }
-import ./venue { add_person, book, coordinator, day_at, refusal, revision, with_server }
+import ./venue { add_person, book, coordinator, cutoffs, day_at, refusal, revision, with_server }
 
 with scenarios
 
@@ -23,6 +23,26 @@ test "a late reduction shrinks what the kitchen cooks, but not the bill" {
 
     for path in ["/totals", "{event}/totals"] {
       expect refusal(ann.client.get(path)) == "403 wrong_role"
+    }
+  })
+}
+
+test "the kitchen is told when to serve, and when the numbers are final" {
+  with_server(() => {
+    (ann, kit) = (add_person("ann", "host"), add_person("kit", "kitchen").client)
+    event = book(ann)
+    sheet = kit.get("{event}/totals")
+    expect (sheet.text_at("diets_close_at"), sheet.text_at("starts_at"))
+      == ("{day_at(30)}", "{day_at(40)}")
+
+    expect coordinator().put("{event}/schedule", cutoffs(1, 2, 3, starts: 4)).status() == 200
+    for days, stage in ["open", "guaranteed", "count_closed", "diets_closed"] {
+      wait(day_at(days) - Clock.now() + 2s)
+      moved = kit.get("{event}/totals")
+      expect moved.text_at("stage") == stage
+      expect (moved.text_at("diets_close_at"), moved.text_at("starts_at"))
+        == ("{day_at(3)}", "{day_at(4)}")
+      expect kit.get("/totals").json_at("totals.0") == moved.body
     }
   })
 }

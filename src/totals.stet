@@ -17,6 +17,13 @@ pub data Totals is Json {
 }
 
 pub fn totals_of(id: Str, event: Event) -> Totals {
+  claim result.id == id and result.name == event.name
+
+  // These tell the kitchen when to serve, and whether the numbers may still change.
+  claim result.starts_at == event.schedule.starts_at
+  claim result.diets_close_at == event.schedule.diets_close_at
+  claim result.stage == event.stage
+
   // The kitchen cooks for those who are coming, and not for the guarantee.
   claim result.guest_seats == event.guests.count and result.staff_plates == event.staff.count
   claim result.meals.by_diet().sum()
