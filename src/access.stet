@@ -8,7 +8,7 @@ import server/private_rows { Private }
 import server/saved_state { Tx }
 import ./event { Event }
 import ./role as roles { Role }
-import ./state { database, State }
+import ./state { database, event_in, State }
 import ./totals { Totals }
 
 // Coordinators' tokens come from a setting, and everyone else's are in the store.
@@ -62,10 +62,20 @@ pub fn Viewer.only_host(self) -> Str? {
   if @role is :host { some(@id[..]) } else { none }
 }
 
+// Who may see a whole event. It doesn't use `may`, so that a slip there can't change it too.
+pub spec fn sees_event(id: Str, rank: Int, stored: Private<Event>) -> Bool {
+  rank == Role.coordinator.rank or (rank == Role.host.rank and id == stored.owner)
+}
+
+pub spec fn sees_totals(rank: Int) -> Bool {
+  rank == Role.coordinator.rank or rank == Role.kitchen.rank
+}
+
 // Returns none if the viewer may not see this event.
 pub fn read_event(viewer: Viewer, stored: Private<Event>) -> Event? {
   claim (result is not none)
     == (viewer.role is :coordinator or (viewer.role is :host and viewer.id == stored.owner))
+  claim if result is some(event) { event == event_in(stored) }
 
   match viewer.role {
     :host => stored.read(private_rows.read_as(viewer.id))
@@ -77,6 +87,7 @@ pub fn read_event(viewer: Viewer, stored: Private<Event>) -> Event? {
 // Returns none unless the viewer works for the venue.
 pub fn read_totals(viewer: Viewer, id: Str, stored: Private<Event>) -> Totals? {
   claim (result is not none) == (viewer.role is :kitchen | :coordinator)
+  claim if result is some(shown) { shown == totals.totals_of(id, event_in(stored)) }
 
   if not may(viewer.role, :see_totals) { return none }
   totals.totals_of(id, try stored.read(private_rows.read_as(stored.owner)))
@@ -86,6 +97,12 @@ pub data Booking { host: Text, event: Event }
 
 // Another host's event gets 404, as if it didn't exist.
 pub fn booking(state: State, viewer: Viewer, id: Str) -> Booking {
+  claim succeeds
+    == (state.events.row(id) is some(row) and sees_event(viewer.id, viewer.role.rank, row))
+  claim if succeeds {
+    state.events.row(id) is some(row) and result.host == row.owner and result.event == event_in(row)
+  }
+
   stored = error.found(state.events.get(id))
   Booking { host: stored.owner, event: error.found(read_event(viewer, stored)) }
 }

@@ -11,7 +11,7 @@ import ./meals { Count, Meals, Party }
 import ./paging
 import ./role { Role }
 import ./schedule { Schedule, Stage }
-import ./state { database, Name, State }
+import ./state { database, event_in, Name, State }
 
 pub fn add_routes(edit router: http.Router<Text>) {
   router.write("POST /events", book)
@@ -54,6 +54,13 @@ data EventResponse {
 EventResponse is Json { writes_null = true }
 
 fn describe(id: Str, host: Str, event: Event) -> EventResponse {
+  claim result.id == id and result.host == host and result.name == event.name
+  claim result.schedule == event.schedule and result.stage == event.stage
+  claim result.guests.count == event.guests.count and result.guests.meals == event.guests.meals
+  claim result.staff.count == event.staff.count and result.staff.meals == event.staff.meals
+  claim result.guarantee == event.guarantee
+  claim result.billable_guests == max(event.guarantee else 0, event.guests.count)
+
   EventResponse {
     id,
     name: event.name,
@@ -93,10 +100,18 @@ fn book(caller: SignedIn<Text>, request: Request, new: NewEvent) -> Response {
 }
 
 fn show(caller: SignedIn<Text>, request: Request, id: Str) -> EventResponse {
-  database.read(request, state => {
-    booking = access.booking(state, access.viewer_for(caller, :see_event), id)
-    describe(id, booking.host, booking.event)
-  })
+  database.read(request, state => event_reply(state, caller, id))
+}
+
+fn event_reply(state: State, caller: SignedIn<Text>, id: Str) -> EventResponse {
+  claim succeeds
+    == (state.events.row(id) is some(row) and access.sees_event(caller.id, caller.role, row))
+  claim if succeeds {
+    state.events.row(id) is some(row) and result == describe(id, row.owner, event_in(row))
+  }
+
+  booking = access.booking(state, access.viewer_for(caller, :see_event), id)
+  describe(id, booking.host, booking.event)
 }
 
 data EventsResponse { events: List<EventResponse>, next: Text? }

@@ -5,7 +5,7 @@ import server/http { Request, SignedIn }
 import server/verbs { Verbs }
 import ./access
 import ./paging { PageSize }
-import ./state { database }
+import ./state { database, event_in, State }
 import ./totals { Totals }
 
 pub fn add_routes(edit router: http.Router<Text>) {
@@ -14,10 +14,17 @@ pub fn add_routes(edit router: http.Router<Text>) {
 }
 
 fn show(caller: SignedIn<Text>, request: Request, id: Str) -> Totals {
-  database.read(request, state => {
-    viewer = access.viewer_for(caller, :see_totals)
-    error.found(access.read_totals(viewer, id, error.found(state.events.get(id))))
-  })
+  database.read(request, state => totals_reply(state, caller, id))
+}
+
+pub fn totals_reply(state: State, caller: SignedIn<Text>, id: Str) -> Totals {
+  claim succeeds == (access.sees_totals(caller.role) and state.events.row(id) is not none)
+  claim if succeeds {
+    state.events.row(id) is some(row) and result == totals.totals_of(id, event_in(row))
+  }
+
+  viewer = access.viewer_for(caller, :see_totals)
+  error.found(access.read_totals(viewer, id, error.found(state.events.get(id))))
 }
 
 // The events that start at `from` or later, and before `until`.

@@ -148,6 +148,9 @@ fn all_revisions(before: State, after: State, now: Moment, rule: fn(Str, Change)
   })
 }
 
+// The event in a row, for claims. Code has to ask access.stet.
+pub spec fn event_in(stored: Private<Event>) -> Event { open(stored) }
+
 fn open(stored: Private<Event>) -> Event {
   stored.read(private_rows.read_as(stored.owner)) else panic("an owner can read their row")
 }
