@@ -118,18 +118,28 @@ data EventsResponse { events: List<EventResponse>, next: Text? }
 EventsResponse is Json { writes_null = true }
 
 fn list(caller: SignedIn<Text>, request: Request, wanted: paging.Wanted) -> EventsResponse {
-  database.read(request, state => {
-    viewer = access.viewer_for(caller, :see_event)
-    page = if viewer.only_host() is some(host) {
-      rows = state.events.all_by(it => it.host_and_start).under(host)
-      rows.page(wanted.cursor, wanted.limit, (id, stored) => describe_to(viewer, id, stored))
-    } else {
-      rows = state.events.all_by(it => it.start)
-      rows.page(wanted.cursor, wanted.limit, (id, stored) => describe_to(viewer, id, stored))
-    }
+  database.read(request, state => list_reply(state, caller, wanted))
+}
 
-    EventsResponse { events: page.items, next: page.next }
-  })
+fn list_reply(state: State, caller: SignedIn<Text>, wanted: paging.Wanted) -> EventsResponse {
+  claim if succeeds {
+    every listed in result.events {
+      state.events.row(listed.id) is some(row)
+        and access.sees_event(caller.id, caller.role, row)
+        and listed == describe(listed.id, row.owner, event_in(row))
+    }
+  }
+
+  viewer = access.viewer_for(caller, :see_event)
+  page = if viewer.only_host() is some(host) {
+    rows = state.events.all_by(it => it.host_and_start).under(host)
+    rows.page(wanted.cursor, wanted.limit, (id, stored) => describe_to(viewer, id, stored))
+  } else {
+    rows = state.events.all_by(it => it.start)
+    rows.page(wanted.cursor, wanted.limit, (id, stored) => describe_to(viewer, id, stored))
+  }
+
+  EventsResponse { events: page.items, next: page.next }
 }
 
 fn describe_to(viewer: access.Viewer, id: Str, stored: Private<Event>) -> EventResponse? {

@@ -34,14 +34,24 @@ data TotalsResponse { totals: List<Totals>, next: Text? }
 TotalsResponse is Json { writes_null = true }
 
 fn list(caller: SignedIn<Text>, request: Request, wanted: Wanted) -> TotalsResponse {
-  database.read(request, state => {
-    viewer = access.viewer_for(caller, :see_totals)
-    var rows = state.events.all_by(it => it.start)
-    if wanted.from is some(from) { rows = rows.from(from) }
-    if wanted.until is some(until) { rows = rows.before(until) }
+  database.read(request, state => list_reply(state, caller, wanted))
+}
 
-    page =
-      rows.page(wanted.cursor, wanted.limit, (id, stored) => access.read_totals(viewer, id, stored))
-    TotalsResponse { totals: page.items, next: page.next }
-  })
+fn list_reply(state: State, caller: SignedIn<Text>, wanted: Wanted) -> TotalsResponse {
+  claim if succeeds { access.sees_totals(caller.role) }
+  claim if succeeds {
+    every listed in result.totals {
+      state.events.row(listed.id) is some(row)
+        and listed == totals.totals_of(listed.id, event_in(row))
+    }
+  }
+
+  viewer = access.viewer_for(caller, :see_totals)
+  var rows = state.events.all_by(it => it.start)
+  if wanted.from is some(from) { rows = rows.from(from) }
+  if wanted.until is some(until) { rows = rows.before(until) }
+
+  page =
+    rows.page(wanted.cursor, wanted.limit, (id, stored) => access.read_totals(viewer, id, stored))
+  TotalsResponse { totals: page.items, next: page.next }
 }
