@@ -24,6 +24,7 @@
 7. A change that was acknowledged survives a crash.
 8. An event keeps its name and its host. People keep their role and are never deleted, and only their
    tokens end.
+9. The kitchen isn't told an event's host, guarantee or bill.
 
 ## Other rules
 - A passed cutoff is saved, so setting the machine's clock back doesn't reopen it. A clock that
@@ -35,5 +36,7 @@
 - When two revisions of the same part overlap, the one that's saved last stands.
 - `starts_at` may be changed at any stage, as long as it isn't before `diets_close_at`.
 - Every coordinator manages every event, and all kitchen staff see every event's totals.
+- The kitchen sees the guest count as it changes, so a cook who looks at the first cutoff could work
+  out the guarantee. An event's name may give away its host too.
 - Whoever issues a token sees it, so a coordinator could act as a host by replacing theirs.
 - A name has 1 to 200 characters. An event has up to 1,000,000 guests, and as many staff plates.

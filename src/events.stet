@@ -39,7 +39,7 @@ fn Headcount.party(self) -> Party {
   )
 }
 
-data EventResponse {
+pub data EventResponse {
   id: Text,
   name: Text,
   host: Text,
@@ -103,7 +103,7 @@ fn show(caller: SignedIn<Text>, request: Request, id: Str) -> EventResponse {
   database.read(request, state => event_reply(state, caller, id))
 }
 
-fn event_reply(state: State, caller: SignedIn<Text>, id: Str) -> EventResponse {
+pub fn event_reply(state: State, caller: SignedIn<Text>, id: Str) -> EventResponse {
   claim succeeds
     == (state.events.row(id) is some(row) and access.sees_event(caller.id, caller.role, row))
   claim if succeeds {

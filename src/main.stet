@@ -12,6 +12,7 @@ import ./access
 import ./events
 import ./kitchen
 import ./people
+import ./privacy
 import ./state { database }
 
 // These are the only ways to look inside a saved event.
