@@ -55,8 +55,11 @@ Once it's listening, this adds a host, books their event, and fills it in:
 | `GET /healthz` | anyone | Says whether the server is ready |
 
 Events are listed by start time. A list takes `limit` (1 to 200, or 50 if it's left out) and
-`cursor`, which is the previous page's `next`. A write that repeats an `Idempotency-Key` header isn't
-done again.
+`cursor`, which is the previous page's `next`.
+
+A write that repeats its caller's `Idempotency-Key` header within a day isn't done again. It gets the
+first response, or 409 `already_done` if that had a token in it. Another request under the same key
+gets 409 `key_reused`. A write that was refused doesn't use up its key.
 
 A refusal is `{"error": CODE, "message": …}`, and changes nothing:
 

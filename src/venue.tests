@@ -40,9 +40,13 @@ pub fn cutoffs(guarantee: Int, count: Int, diets: Int, starts: Int = 40) -> Text
     .finish()
 }
 
+// The body of a booking.
+pub fn booking(host_id: Str, schedule: Str, name: Str = "Gala") -> Text {
+  "\{\"name\":{json.quote(name)},\"host\":{json.quote(host_id)},\"schedule\":{schedule}}"
+}
+
 pub fn try_booking(host_id: Str, schedule: Str, name: Str = "Gala") -> Reply {
-  body = "\{\"name\":{json.quote(name)},\"host\":{json.quote(host_id)},\"schedule\":{schedule}}"
-  coordinator().post("/events", body)
+  coordinator().post("/events", booking(host_id, schedule, name))
 }
 
 // Books an event whose cutoffs are on days 10, 20 and 30, and returns its path.
