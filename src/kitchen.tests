@@ -49,13 +49,7 @@ test "the kitchen is told when to serve, and when the numbers are final" {
 
 // Follows the cursor through pages of one event each.
 fn names_listed(client: TestClient, query: Str) -> List<Text> {
-  var names = List<Text>(), cursor = ""
-  loop {
-    page = client.get("/totals?limit=1&cursor={cursor}&{query}")
-    if page.int_at("totals.size") > 0 { names.push(page.text_at("totals.0.name")) }
-    if page.json_at("next") == "null" { return names }
-    cursor = page.text_at("next")
-  }
+  venue.pages(client, "totals", "limit=1&{query}").flat_map(page => page)
 }
 
 test "the kitchen lists the events in a range of dates" {

@@ -61,3 +61,14 @@ pub fn revision(standard: Int, vegan: Int = 0) -> Text {
   meals = json.object().put("standard", standard).put("vegan", vegan)
   json.object().put("count", standard + vegan).object("meals", meals).finish()
 }
+
+// Follows the cursor through "events" or "totals", and returns the names on each page.
+pub fn pages(client: TestClient, list: Str, query: Str = "") -> List<List<Text>> {
+  var found = List<List<Text>>(), cursor = ""
+  loop {
+    page = client.get("/{list}?cursor={cursor}&{query}")
+    found.push(List.filled_by(page.int_at("{list}.size"), i => page.text_at("{list}.{i}.name")))
+    if page.json_at("next") == "null" { return found }
+    cursor = page.text_at("next")
+  }
+}
