@@ -1,107 +1,292 @@
 // Compares the server with a model that's written from the spec, and calls none of its code. The
 // model keeps every count that was accepted, and looks the guarantee up in that history.
 import json
-import server/scenarios { day, power_loss, start, wait }
-import ./venue { add_person, coordinator, cutoffs, try_booking, with_server }
+import server/scenarios { Reply, TestClient, day, power_loss, start, wait }
+import ./venue { add_person, coordinator, cutoffs, day_at, with_server }
+
+const diets = ["standard", "vegetarian", "vegan", "gluten_free", "halal", "kosher"]
+const stages = ["open", "guaranteed", "count_closed", "diets_closed"]
+
+table Caller | role: Str {
+  ann        | "host"
+  bo         | "host"
+  kit        | "kitchen"
+  cora       | "coordinator"
+  dan        | "coordinator"
+}
 
 type Few = Int where 0 <= it <= 3
-type Cutoff = Int where 0 <= it <= 2
-type Day = Int where -1 <= it <= 9
+type Shift = Int where -3 <= it <= 3
+type Diet = Int where 0 <= it <= 5
 
-// The count is one more than the meals if `is_short`.
-data Revision { standard: Few, vegan: Few, is_short: Bool }
+// Plates for each of `diets`. The count that's sent is one more than the plates if `is_short`.
+data Revision { plates: List<Int> = [0, 0, 0, 0, 0, 0], is_short: Bool = false }
 
 fn Revision.count(self) -> Int {
-  @standard + @vegan + (if @is_short { 1 } else { 0 })
+  @plates.sum() + (if @is_short { 1 } else { 0 })
 }
 
-fn Revision.body(self) -> Text {
-  meals = json.object().put("standard", @standard).put("vegan", @vegan)
-  json.object().put("count", @count()).object("meals", meals).finish()
+fn meals_json(plates: [Int]) -> json.Writer {
+  var meals = json.object()
+  for i, diet in diets { meals = meals.put(diet, plates[i]) }
+  meals
 }
 
-type Step = guests(Revision) | staff(Revision) | move(Cutoff, Day) | next_day | lose_power
+fn Revision.to_json(self) -> json.Writer {
+  json.object().put("count", @count()).object("meals", meals_json(@plates))
+}
 
-const nobody = Revision { standard: 0, vegan: 0, is_short: false }
+// Plates that are drawn afresh seldom have the same count, so `rotate` changes only their diets.
+type Meals = fresh([Few; 6]) | rotate(Diet) | short([Few; 6])
 
-// Steps happen shortly before the time of day of the cutoffs, so a cutoff on `today` is still
+fn Meals.after(self, current: Revision) -> Revision {
+  match self {
+    :fresh(plates) | :short(plates) => Revision {
+      plates: plates.map(it => Int(it)),
+      is_short: self is :short(_),
+    }
+    :rotate(by) => Revision { plates: current.plates[by..] + current.plates[..by] }
+  }
+}
+
+// An event's four times are the days of its three cutoffs and of its start.
+type Move = one(Few, Shift) | onward(Few, Shift) | all([Shift; 4])
+
+fn Move.after(self, days: [Int]) -> List<Int> {
+  List.filled_by(
+    4,
+    i => days[i] + match self {
+      :one(which, shift) => if i == which { shift } else { 0 }
+      :onward(first, shift) => if i >= first { shift } else { 0 }
+      :all(shifts) => shifts[i]
+    },
+  )
+}
+
+fn schedule_json(days: [Int]) -> Text { cutoffs(days[0], days[1], days[2], days[3]) }
+
+fn is_in_order(days: [Int]) -> Bool { days[0] < days[1] < days[2] <= days[3] }
+
+// Requests are made shortly before the time of day of the cutoffs, so a cutoff on `today` is still
 // ahead.
-type Model {
-  today: Int = 0,
-  cutoff_days: [Int; 3] = [0, 1, 2],
+type Banquet {
+  id: Text,
+  name: Text,
+  host: Caller,
+  days: List<Int>,
   counts_by_day: List<(Int, Int)> = [],
-  guests: Revision = nobody,
-  staff: Revision = nobody,
+  guests: Revision = Revision {},
+  staff: Revision = Revision {},
+  is_removed: Bool = false,
 }
 
-fn Model.has_passed(self, cutoff: Int) -> Bool { @cutoff_days[cutoff] < @today }
+fn Banquet.has_passed(self, cutoff: Int, today: Int) -> Bool { @days[cutoff] < today }
 
-fn Model.guarantee(self) -> Int? {
-  if not @has_passed(0) { return none }
-  @counts_by_day.last_where(((sent, _)) => sent <= @cutoff_days[0]).map(it => it.1) else 0
+fn Banquet.stage(self, today: Int) -> Str { stages[@days[..3].count(it => it < today)] }
+
+fn Banquet.guarantee(self, today: Int) -> Int? {
+  if not @has_passed(0, today) { return none }
+  @counts_by_day.last_where(((sent, _)) => sent <= @days[0]).map(it => it.1) else 0
 }
 
-// Each of these three returns the status that the server should respond with.
-fn Model.revise_guests(edit self, new: Revision) -> Int {
-  if new.is_short { return 422 }
-  if @has_passed(1) and new.count() != @guests.count() { return 409 }
-  if @has_passed(2) and new != @guests { return 409 }
+fn Banquet.is_seen_by(self, caller: Caller) -> Bool {
+  not @is_removed and (caller.role != "host" or caller == @host)
+}
+
+// Each of these returns the `outcome` that the server should respond with.
+fn Banquet.revise_guests(edit self, caller: Caller, new: Revision, today: Int) -> Literal {
+  if caller.role != "host" { return "403 wrong_role" }
+  if not @is_seen_by(caller) { return "404 not_found" }
+  if new.is_short { return "422 meals_mismatch" }
+  if @has_passed(1, today) and new.count() != @guests.count() { return "409 count_closed" }
+  if @has_passed(2, today) and new != @guests { return "409 diets_closed" }
   @guests = new
-  @counts_by_day.push((@today, new.count()))
-  200
+  @counts_by_day.push((today, new.count()))
+  "200"
 }
 
-fn Model.revise_staff(edit self, new: Revision) -> Int {
-  if new.is_short { return 422 }
-  if @has_passed(2) and new != @staff { return 409 }
+fn Banquet.revise_staff(edit self, caller: Caller, new: Revision, today: Int) -> Literal {
+  if caller.role != "coordinator" { return "403 wrong_role" }
+  if @is_removed { return "404 not_found" }
+  if new.is_short { return "422 meals_mismatch" }
+  if @has_passed(2, today) and new != @staff { return "409 diets_closed" }
   @staff = new
-  200
+  "200"
 }
 
-fn Model.reschedule(edit self, days: [Int; 3], moved: Cutoff) -> Int {
-  if not (days[0] < days[1] < days[2]) { return 400 }
-  if days == @cutoff_days { return 200 }
-  if @has_passed(moved) { return 409 }
-  if days[moved] < @today { return 422 }
-  @cutoff_days = days
-  200
+fn Banquet.reschedule(edit self, caller: Caller, days: [Int], today: Int) -> Literal {
+  if not is_in_order(days) { return "400 bad_request" }
+  if caller.role != "coordinator" { return "403 wrong_role" }
+  if @is_removed { return "404 not_found" }
+  moved = [0, 1, 2].filter(cutoff => days[cutoff] != @days[cutoff])
+  if moved.any(cutoff => @has_passed(cutoff, today)) { return "409 cutoff_passed" }
+  if moved.any(cutoff => days[cutoff] < today) { return "422 cutoff_in_past" }
+  @days = copy days
+  "200"
+}
+
+fn Banquet.remove(edit self, caller: Caller, today: Int) -> Literal {
+  if caller.role != "coordinator" { return "403 wrong_role" }
+  if @is_removed { return "404 not_found" }
+  if @has_passed(0, today) { return "409 guaranteed" }
+  @is_removed = true
+  "204"
+}
+
+fn booking_outcome(caller: Caller, host: Caller, days: [Int], today: Int) -> Literal {
+  if not is_in_order(days) { return "400 bad_request" }
+  if caller.role != "coordinator" { return "403 wrong_role" }
+  if host.role != "host" { return "422 unknown_host" }
+  if days[0] < today { return "422 cutoff_in_past" }
+  "201"
+}
+
+fn outcome(reply: Reply) -> Text {
+  if reply.status() < 400 { "{reply.status()}" } else { venue.refusal(reply) }
+}
+
+// The model, and the people who call the server. `events` is in the order of booking.
+type Venue { people: List<venue.Member>, events: List<Banquet> = [], today: Int = 0 }
+
+fn Venue.client(self, caller: Caller) -> TestClient { @people[Int(caller)].client }
+
+fn Venue.event_json(self, event: Banquet) -> Text {
+  guarantee = event.guarantee(@today)
+  json.object()
+    .put("id", event.id)
+    .put("name", event.name)
+    .put("host", @people[Int(event.host)].id)
+    .put("schedule", json.decode<json.RawJson>(schedule_json(event.days)))
+    .put("stage", event.stage(@today))
+    .object("guests", event.guests.to_json())
+    .object("staff", event.staff.to_json())
+    .put("guarantee", guarantee)
+    .put("billable_guests", max(guarantee else 0, event.guests.count()))
+    .finish()
+}
+
+fn Venue.totals_json(self, event: Banquet) -> Text {
+  plates = List.filled_by(diets.size, i => event.guests.plates[i] + event.staff.plates[i])
+  json.object()
+    .put("id", event.id)
+    .put("name", event.name)
+    .put("starts_at", day_at(event.days[3]))
+    .put("diets_close_at", day_at(event.days[2]))
+    .put("stage", event.stage(@today))
+    .put("guest_seats", event.guests.count())
+    .put("staff_plates", event.staff.count())
+    .object("meals", meals_json(plates))
+    .put("total_meals", event.guests.count() + event.staff.count())
+    .finish()
+}
+
+// Compares every field of every event, in each list and by itself.
+fn Venue.check_reads(self) {
+  for caller in [Caller.ann, :bo, :dan, :kit] {
+    seen = @events.filter(event => event.is_seen_by(caller)).sorted_by(event => event.days[3])
+    (list, suffix) = if caller is :kit { ("totals", "/totals") } else { ("events", "") }
+    bodies = seen.map(it => if caller is :kit { @totals_json(it) } else { @event_json(it) })
+    expect @client(caller).get("/{list}?limit=200").json_at(list) == "[{bodies.join(",")}]"
+    if caller is :dan { continue }
+
+    for i, event in seen {
+      expect @client(caller).get("/events/{event.id}{suffix}").body == bodies[i]
+    }
+  }
+}
+
+fn Venue.book(edit self, caller: Caller, host: Caller, days: [Int]) {
+  name = "Gala {@events.size}"
+  body = venue.booking(@people[Int(host)].id, schedule_json(days), name)
+  reply = @client(caller).post("/events", body)
+  expect outcome(reply) == booking_outcome(caller, host, days, @today)
+  if reply.status() != 201 { return }
+
+  event = Banquet { id: reply.text_at("id"), name, host, days: copy days }
+  expect reply.body == @event_json(event)
+  @events.push(event)
+}
+
+type Write = guests(Meals) | staff(Meals) | reschedule(Move) | remove
+
+fn Venue.write(edit self, caller: Caller, at: Int, write: Write) {
+  (client, path, today) = (@client(caller), "/events/{@events[at].id}", @today)
+  edit event = @events[at]
+  (reply, expected) = match write {
+    :guests(meals) => {
+      new = meals.after(event.guests)
+      (client.put("{path}/guests", new.to_json().finish()), event.revise_guests(caller, new, today))
+    }
+    :staff(meals) => {
+      new = meals.after(event.staff)
+      (client.put("{path}/staff", new.to_json().finish()), event.revise_staff(caller, new, today))
+    }
+    :reschedule(move) => {
+      days = move.after(event.days)
+      (client.put("{path}/schedule", schedule_json(days)), event.reschedule(caller, days, today))
+    }
+    :remove => (client.delete(path), event.remove(caller, today))
+  }
+
+  expect outcome(reply) == expected
+  if expected == "200" { expect reply.body == @event_json(@events[at]) }
+}
+
+// A Few picks an event, counting back from the latest. Most steps are taken by someone who may take
+// them, and the `any_` ones by anyone.
+type Step =
+  | guests(Few, Meals)
+  | staff(Few, Meals)
+  | reschedule(Few, Move)
+  | remove(Few)
+  | book(is_anns: Bool, move: Move)
+  | any_write(Caller, Few, Write)
+  | any_booking(by: Caller, host: Caller)
+  | days_pass(Few)
+  | lose_power
+
+fn Venue.pick(self, back: Few) -> Int { @events.size - 1 - back % @events.size }
+
+fn Venue.take_step(edit self, step: Step, planner: Caller) {
+  usual_days = [0, 2, 4, 5].map(days => @today + days)
+  match step {
+    :guests(back, meals) => @write(@events[@pick(back)].host, @pick(back), :guests(meals))
+    :staff(back, meals) => @write(planner, @pick(back), :staff(meals))
+    :reschedule(back, move) => @write(planner, @pick(back), :reschedule(move))
+    :remove(back) => @write(planner, @pick(back), :remove)
+    :book(is_anns, move) => @book(planner, if is_anns { :ann } else { :bo }, move.after(usual_days))
+    :any_write(caller, back, write) => @write(caller, @pick(back), write)
+    :any_booking(by, host) => @book(by, host, usual_days)
+    :days_pass(days) => {
+      wait(day * days)
+      @today += days
+    }
+    :lose_power => {
+      power_loss()
+      start([])
+    }
+  }
 }
 
 test "the server agrees with the model" (steps: List<Step>) with scenarios {
   set_time_limit(5m)
   with_server(() => {
-    (ann, kit) = (add_person("ann", "host"), add_person("kit", "kitchen").client)
-    event = "/events/{try_booking(ann.id, cutoffs(0, 1, 2)).text_at("id")}"
-    var model = Model {}
+    people = Caller.all.map(caller => if caller.role == "coordinator" {
+      venue.Member { id: "coordinator:{caller.name}", client: coordinator(caller.name) }
+    } else {
+      add_person(caller.name, caller.role)
+    })
 
-    for step in steps {
-      match step {
-        :guests(new) =>
-          expect ann.client.put("{event}/guests", new.body()).status() == model.revise_guests(new)
-        :staff(new) =>
-          expect coordinator().put("{event}/staff", new.body()).status() == model.revise_staff(new)
-        :move(cutoff, to) => {
-          var days = copy model.cutoff_days
-          days[cutoff] = to
-          reply = coordinator().put("{event}/schedule", cutoffs(days[0], days[1], days[2]))
-          expect reply.status() == model.reschedule(days, cutoff)
-        }
-        :next_day => {
-          wait(day)
-          model.today += 1
-        }
-        :lose_power => {
-          power_loss()
-          start([])
-        }
-      }
+    // It starts with two events that have guests, so that a short run has guarantees to keep.
+    var model = Venue { people }
+    model.book(:cora, :ann, [0, 1, 2, 4])
+    model.book(:dan, :bo, [1, 3, 5, 5])
+    model.write(:ann, 0, :guests(:fresh([3, 2, 1, 0, 1, 2])))
+    model.write(:bo, 1, :guests(:fresh([0, 1, 2, 3, 1, 0])))
 
-      (shown, sheet) = (ann.client.get(event), kit.get("{event}/totals"))
-      expect shown.json_at("guarantee") == (model.guarantee().map(count => "{count}") else "null")
-      expect shown.int_at("billable_guests") == max(model.guarantee() else 0, model.guests.count())
-      expect sheet.int_at("total_meals") == model.guests.count() + model.staff.count()
-      expect sheet.int_at("meals.standard") == model.guests.standard + model.staff.standard
-      expect sheet.int_at("meals.vegan") == model.guests.vegan + model.staff.vegan
+    for i, step in steps {
+      model.take_step(step, planner: if i % 2 == 0 { :cora } else { :dan })
+      model.check_reads()
     }
   })
 }

@@ -4,14 +4,16 @@ import time
 import server/scenarios { Reply, TestClient, as_user }
 import ./main
 
-const coordinator_token = "a-long-token-for-the-coordinator"
+fn token_of(name: Str) -> Text { "a-long-token-for-the-coordinator-{name}" }
 
+// The coordinators are cora and dan.
 pub fn with_server(scene: fn()) {
-  scenarios.run(main.main, settings: ["COORDINATOR_TOKENS=cora:{coordinator_token}"], scene)
+  tokens = "cora:{token_of("cora")},dan:{token_of("dan")}"
+  scenarios.run(main.main, settings: ["COORDINATOR_TOKENS={tokens}"], scene)
 }
 
-pub fn coordinator() -> TestClient {
-  as_user("cora").with_header("authorization", "Bearer {coordinator_token}")
+pub fn coordinator(name: Str = "cora") -> TestClient {
+  as_user(name).with_header("authorization", "Bearer {token_of(name)}")
 }
 
 pub data Member { id: Text, client: TestClient }
