@@ -2,7 +2,7 @@
 import tasks
 import server/access_test { Customer }
 import server/request_search
-import server/scenarios { set_disk_fault, wait }
+import server/scenarios { becomes_true, move_clock, set_disk_fault, wait }
 import ./venue { add_person, book, coordinator, cutoffs, day_at, revision, with_server }
 
 with scenarios
@@ -79,6 +79,50 @@ test "when a reduction races the first cutoff, everyone is told the same guarant
     guarantee = if replies[0].text_at("stage") == "open" { "80" } else { "100" }
     expect ann.client.get(event).json_at("guarantee") == guarantee
     expect replies.all(reply => ["null", guarantee].has(reply.json_at("guarantee")))
+  })
+}
+
+test "when a postponement or a removal races the first cutoff, a guarantee that was seen stays" {
+  with_server(() => {
+    ann = add_person("ann", "host")
+    event = book(ann)
+    _ = ann.client.put("{event}/guests", revision(100))
+    move_clock(day_at(10) - Clock.now() - 5s)
+    wait(4s)
+
+    (is_removal, sent_after) = (each(false, true), each(900ms, 1100ms))
+    set_disk_fault(:slow(300ms))
+    replies = simulate(only: [], () => tasks.map_index(3, i => {
+      wait(if i == 0 { sent_after } else { 1050ms * i })
+      if i > 0 { return ann.client.get(event) }
+      if is_removal { return coordinator().delete(event) }
+      coordinator().put("{event}/schedule", cutoffs(15, 20, 30))
+    }))
+
+    wait(5s)
+    saved = ann.client.get(event)
+    if replies[0].status() == 409 {
+      expect saved.int_at("guarantee") == 100
+    } else {
+      expect replies[0].status() == if is_removal { 204 } else { 200 }
+      expect if is_removal { saved.status() == 404 } else { saved.text_at("stage") == "open" }
+      expect not replies.any(reply => reply.contains(`"guarantee":100`))
+    }
+  })
+}
+
+test "a cutoff that passes while the disk is full takes effect once there's room" {
+  with_server(() => {
+    ann = add_person("ann", "host")
+    event = book(ann)
+    _ = ann.client.put("{event}/guests", revision(100))
+    set_disk_fault(:full)
+    expect ann.client.put("{event}/guests", revision(50)).status() == 507
+    wait(day_at(10) - Clock.now() + 1m)
+
+    set_disk_fault(:ok)
+    expect becomes_true(2m, () => ann.client.get(event).json_at("guarantee") == "100")
+    expect ann.client.put("{event}/guests", revision(50)).int_at("billable_guests") == 100
   })
 }
 
