@@ -73,23 +73,43 @@ A refusal is `{"error": CODE, "message": …}`, and changes nothing:
 
 ## What's proved and what's tested
 
-Proved of every route and job, and also checked on each change before it's saved:
+Proved of every route and job, and also checked on each change before it's saved (src/state.stet):
 - The guarantee is the guest count at the first cutoff. It never changes afterward, and its event
   can't be removed.
 - The guest count doesn't change from the second cutoff on, nor any meal from the third.
 - A cutoff is never set in the past, and one that has passed is never moved or reopened.
-- Only an event's host changes its guests, and only coordinators change staff plates, schedules and
-  people, or book and remove events.
+- An event is booked with no guests, and only its host changes them. Only coordinators change staff
+  plates, schedules and people, or book and remove events.
+- An event keeps its name and its host. A person keeps their role, and is never deleted.
+
+No change may skip those proofs. They say what's never saved, and not that a request is accepted.
 
 Proved of the functions that the routes call:
 - In every event, the guests' meals add up to their count and the staff's to theirs. The kitchen's
   totals are those two added diet by diet, so they add up to guest seats plus staff plates.
 - The billable count is the greater of the guarantee and the current guest count.
-- A revision that adds up is refused only if it changes something that's closed.
-- A whole event is read out only for its host or a coordinator, and its totals only for the kitchen
-  or a coordinator.
+- An event refuses a revision that adds up only if it changes something that's closed.
+- Asking for an event is answered exactly when it exists and the caller is its host or a
+  coordinator. The same goes for its totals, and the kitchen or a coordinator.
+- The answer is that event's as it's saved, in every field, including the stage and the times that
+  the kitchen cooks by. So is each entry in a list of events or totals, and the caller may see it.
+- When the kitchen asks for one event or its totals, the answer or refusal is the same whoever hosts an
+  event and however large its guarantee is. When a host asks, it's the same whether or not another
+  host's event exists (src/privacy.stet).
 
-Only tested: which caller a token belongs to, that each route passes on the request's values and
-responds with the right ones, lists and their pages, that cutoffs show up on time in reads, and that
-acknowledged changes survive crashes, power failures and races. The tests include a comparison with a
-model of the spec. The proofs trust the server library's store, and the machine's clock.
+Those proofs start from the signed-in caller, and end before the reply is written as JSON. They
+say nothing of a call that panics, or of how long a reply takes. All the proofs trust the server
+library's store, and the machine's clock.
+
+Only tested:
+- Which caller a token belongs to, and that only coordinators list people.
+- That each route passes on the request's values, that a write which is allowed is accepted and
+  answered with what it saved, and the JSON of each reply.
+- That a list leaves nothing out, and its order, range of dates and pages.
+- That lists, cursors and writes give away none of those secrets either.
+- That cutoffs show up on time in reads.
+- That a repeated `Idempotency-Key` isn't done again.
+- That acknowledged changes survive crashes, power failures and races.
+
+src/model.tests compares the server with a model of the spec, over several events, every kind of
+caller and all six diets.
