@@ -183,6 +183,33 @@ test "a coordinator moves the cutoffs that are still ahead" {
   })
 }
 
+// The usual cutoffs, and a start that's sent just as it's written here.
+fn starting(at: Str) -> Text { cutoffs(10, 20, 30).replace("{venue.day_at(40)}", at) }
+
+test "an event can't start after the year 9999 in UTC, since RFC 3339 couldn't show it" {
+  with_server(() => {
+    ann = add_person("ann", "host")
+    path = "{venue.book(ann)}/schedule"
+    latest = starting("9999-12-31T23:59:59.999999Z")
+    expect try_booking(ann.id, latest).json_at("schedule") == latest
+    expect coordinator().put(path, latest).json_at("schedule") == latest
+    before = coordinator().get("/totals").body
+
+    for too_late in [
+      "9999-12-31T23:59:59-05:00", "9999-12-31T23:59:60Z", "+020000-01-01T00:00:00Z",
+    ] {
+      for reply in [
+        try_booking(ann.id, starting(too_late)),
+        coordinator().put(path, starting(too_late)),
+      ] {
+        expect reply.status() == 422 and reply.text_at("error") == "too_far_ahead"
+      }
+    }
+
+    expect coordinator().get("/totals").body == before
+  })
+}
+
 test "an event can be removed until it has a guarantee" {
   with_server(() => {
     ann = add_person("ann", "host")
