@@ -1,6 +1,7 @@
 // The stored data, and the rules that every change to it has to pass. Each change is synced to disk
 // before its response is sent.
 import error
+import time
 import server/private_rows { Private }
 import server/saved_state { Tx }
 import server/store
@@ -137,6 +138,17 @@ pub State is saved_state.Stored {
 
     kept_roles = tx.keeps_rule("each part of an event is changed by its own role", roles_hold)
     proved require kept_roles
+
+    // RFC 3339 has no later years, and one time that a client can't parse spoils a whole list. A
+    // start is its event's last time. An older row may keep a later one until its schedule changes.
+    times_fit = events.all_new_values(
+      before.events,
+      row => open(row).schedule,
+      schedule => schedule.starts_at.ms() <= time.max_millis,
+    )
+
+    kept_times = tx.keeps_rule("no time is set after the year 9999", times_fit)
+    proved require kept_times
   }
 }
 

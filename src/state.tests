@@ -178,3 +178,17 @@ test "each part of an event is changed by its own role" {
     expect broken_by_saving(user, 0, event).contains("role")
   }
 }
+
+test "no time is set after the year 9999, but an older event that has one still works" {
+  year_10000 = Moment.from_seconds(253_402_300_800)
+  last = Schedule { ..gala().schedule, starts_at: year_10000 - 1us }
+  too_late = Schedule { ..last, starts_at: year_10000 }
+  expect broken_by_saving("cora", 0, gala().with_schedule(last, hour(0))) == ""
+
+  (moved, new) = (gala().with_schedule(too_late, hour(0)), banquet.book("Ball", too_late, hour(0)))
+  expect broken_by_saving("cora", 0, moved).contains("9999")
+  expect broken_by("cora", 0, state => state.events.put("new", Private("bo", new))).contains("9999")
+
+  expect broken_by_replacing(moved, "ann", 10, moved.with_guests(party(80), hour(10))) == ""
+  expect broken_by_replacing(moved, "cora", 0, gala()) == ""
+}
