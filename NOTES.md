@@ -25,6 +25,8 @@
 8. An event keeps its name and its host. People keep their role and are never deleted, and only their
    tokens end.
 9. The kitchen isn't told an event's host, guarantee or bill.
+10. No time is set after the year 9999, so that clients can parse it. An event that was saved with
+    one by an earlier version keeps it until a coordinator changes its schedule.
 
 ## Other rules
 - A passed cutoff is saved, so setting the machine's clock back doesn't reopen it. A clock that

@@ -54,6 +54,8 @@ Once it's listening, this adds a host, books their event, and fills it in:
 | `GET /totals` | kitchen, coordinator | The same for each event that starts at or after `from` and before `until`, both optional |
 | `GET /healthz` | anyone | Says whether the server is ready |
 
+Times are RFC 3339, and are shown in UTC, where an event has to start before the year 10000.
+
 Events are listed by start time. A list takes `limit` (1 to 200, or 50 if it's left out) and
 `cursor`, which is the previous page's `next`.
 
@@ -69,7 +71,7 @@ A refusal is `{"error": CODE, "message": …}`, and changes nothing:
 | 401, 403 | The token is missing or unknown, or `wrong_role` |
 | 404 | There's no such event or person, or the event is another host's |
 | 409 | `count_closed`, `diets_closed`, `cutoff_passed`, or `guaranteed` for a removal |
-| 422 | `meals_mismatch`, `cutoff_in_past` or `unknown_host` |
+| 422 | `meals_mismatch`, `cutoff_in_past`, `too_far_ahead` or `unknown_host` |
 
 ## What's proved and what's tested
 
@@ -81,6 +83,7 @@ Proved of every route and job, and also checked on each change before it's saved
 - An event is booked with no guests, and only its host changes them. Only coordinators change staff
   plates, schedules and people, or book and remove events.
 - An event keeps its name and its host. A person keeps their role, and is never deleted.
+- No time is set after the year 9999.
 
 No change may skip those proofs. They say what's never saved, and not that a request is accepted.
 

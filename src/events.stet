@@ -1,6 +1,7 @@
 // The routes by which coordinators plan events, and hosts revise them.
 import error
 import json { Json }
+import time
 import server/http { Created, Reply, Request, Response, SignedIn }
 import server/jobs
 import server/private_rows { Private }
@@ -83,6 +84,13 @@ fn explain(refusal: Refusal) -> error.Error {
   }
 }
 
+// Replies give times in RFC 3339, which ends with the year 9999. The start is the latest of them.
+fn check_year(schedule: Schedule) {
+  if schedule.starts_at.ms() > time.max_millis {
+    fail error.new(422, "an event has to start before the year 10000 in UTC", code: "too_far_ahead")
+  }
+}
+
 data NewEvent is Json { name: Name, host: Text, schedule: Schedule }
 
 fn book(caller: SignedIn<Text>, request: Request, new: NewEvent) -> Response {
@@ -92,6 +100,7 @@ fn book(caller: SignedIn<Text>, request: Request, new: NewEvent) -> Response {
       fail error.new(422, "no host has that id", code: "unknown_host")
     }
 
+    check_year(new.schedule)
     event = banquet.book(new.name, new.schedule, tx.now) catch refusal { fail explain(refusal) }
     id = tx.new_id()
     state.events.insert(id, Private(new.host, event))
@@ -176,6 +185,7 @@ fn revise_staff(caller: SignedIn<Text>, request: Request, id: Str, staff: Headco
 fn reschedule(caller: SignedIn<Text>, request: Request, id: Str, schedule: Schedule) -> Response {
   database.write(request, caller, (state, tx) => {
     viewer = access.writer_for(tx, :plan_event)
+    check_year(schedule)
     revise(edit state, viewer, id, event => event.with_schedule(schedule, tx.now))
   })
 }
