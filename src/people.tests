@@ -81,7 +81,7 @@ test "people are listed in pages" {
   })
 }
 
-test "a revision that's under way when its token is revoked isn't saved" {
+test "a revision that's under way when its token is revoked or replaced isn't saved" {
   with_server(() => {
     ann = add_person("ann", "host")
     event = venue.book(ann)
@@ -89,16 +89,21 @@ test "a revision that's under way when its token is revoked isn't saved" {
     // `check_caller` refuses the quick one. The library turns the slow one away itself, before the
     // handler starts.
     (upload, refused) = each((1s, 401), (10s, 503))
+    (is_replaced, path) = (each(false, true), "/people/{ann.id}/token")
     statuses = tasks.map_index(2, i => {
       if i == 0 {
         return ann.client.with_slow_body(upload).put("{event}/guests", venue.revision(5)).status()
       }
 
       wait(upload / 2)
-      coordinator().delete("/people/{ann.id}/token").status()
+      if is_replaced {
+        coordinator().post(path, "").status()
+      } else {
+        coordinator().delete(path).status()
+      }
     })
 
-    expect statuses == [refused, 204]
+    expect statuses == [refused, if is_replaced { 201 } else { 204 }]
     expect coordinator().get(event).int_at("guests.count") == 0
   })
 }
