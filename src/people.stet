@@ -4,11 +4,12 @@ import error
 import json { Json }
 import server/auth
 import server/http { Created, Reply, Request, Response, SignedIn }
+import server/saved_state { Tx }
 import server/verbs { Verbs }
 import ./access
 import ./paging
 import ./role { Role }
-import ./state { database, Name, Person }
+import ./state { database, Name, Person, State }
 
 pub fn add_routes(edit router: http.Router<Text>) {
   router.write("POST /people", add)
@@ -66,11 +67,15 @@ fn replace_token(caller: SignedIn<Text>, request: Request, id: Str) -> Response 
 fn revoke_token(caller: SignedIn<Text>, request: Request, id: Str) -> Response {
   database.write(request, caller, (state, tx) => {
     _ = access.writer_for(tx, :manage_people)
-    tx.allow_when_full()
-    if not state.people.update(id, person => { person.token_hash = none }) {
-      fail error.not_found()
-    }
-
+    end_token(edit state, edit tx, id)
     http.empty(204)
   })
+}
+
+fn end_token(edit state: State, edit tx: Tx, id: Str) {
+  // A full disk mustn't keep a stolen token alive.
+  claim Tx.allow_when_full called
+
+  tx.allow_when_full()
+  if not state.people.update(id, person => { person.token_hash = none }) { fail error.not_found() }
 }

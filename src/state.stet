@@ -53,6 +53,9 @@ pub const database = saved_state.Database<State>.new()
 // the time itself. But reads show only what's saved, so that a guarantee which anyone has seen is
 // final, even if an earlier revision was still being saved or the clock is later set back.
 pub fn State.pass_cutoffs(edit self, edit tx: Tx, id: Str) {
+  // A full disk mustn't leave a cutoff unsaved.
+  claim Tx.allow_when_full called
+
   tx.allow_when_full()
   stored = @events.get(id) else panic("an event that's due is there")
   @events.put(id, Private(stored.owner, open(stored).at(tx.now)))
