@@ -57,7 +57,9 @@ Once it's listening, this adds a host, books their event, and fills it in:
 Times are RFC 3339, and are shown in UTC, where an event has to start before the year 10000.
 
 Events are listed by start time. A list takes `limit` (1 to 200, or 50 if it's left out) and
-`cursor`, which is the previous page's `next`.
+`cursor`, which is the previous page's `next`. A cursor that isn't recognized gets the first page,
+and an unknown query parameter is ignored. An event whose start moves while you're paging may be
+listed twice, or not at all.
 
 A write that repeats its caller's `Idempotency-Key` header within a day isn't done again. It gets the
 first response, or 409 `already_done` if that had a token in it. Another request under the same key
@@ -86,6 +88,8 @@ Proved of every route and job, and also checked on each change before it's saved
 - No time is set after the year 9999.
 
 No change may skip those proofs. They say what's never saved, and not that a request is accepted.
+They have two limits. A host is whoever has that host's token, which the coordinator who issued it
+has seen. And a clock that's set back reopens a cutoff that hadn't been saved yet.
 
 Proved of the functions that the routes call:
 - In every event, the guests' meals add up to their count and the staff's to theirs. The kitchen's
@@ -99,16 +103,19 @@ Proved of the functions that the routes call:
 - When the kitchen asks for one event or its totals, the answer or refusal is the same whoever hosts an
   event and however large its guarantee is. When a host asks, it's the same whether or not another
   host's event exists (src/privacy.stet).
+- Passing a cutoff and revoking a token ask for the space that the store keeps for a full disk. That
+  they get it was only tried by hand.
 
 Those proofs start from the signed-in caller, and end before the reply is written as JSON. They
 say nothing of a call that panics, or of how long a reply takes. All the proofs trust the server
 library's store, and the machine's clock.
 
 Only tested:
-- Which caller a token belongs to, and that only coordinators list people.
+- Which caller a token belongs to, that it ends when it's revoked or replaced, and that only
+  coordinators list people.
 - That each route passes on the request's values, that a write which is allowed is accepted and
   answered with what it saved, and the JSON of each reply.
-- That a list leaves nothing out, and its order, range of dates and pages.
+- That a list leaves nothing out while its events stay put, and its order, range of dates and pages.
 - That lists, cursors and writes give away none of those secrets either.
 - That cutoffs show up on time in reads.
 - That a repeated `Idempotency-Key` isn't done again.
