@@ -1,6 +1,7 @@
 // One banquet, and what may happen to it at each stage. Nothing here reads the clock or the store.
 // Each change returns a new Event, so one that's refused has changed nothing.
 import server/store
+import ./difference { Difference, MealChanges }
 import ./meals { Count, Party }
 import ./schedule { Schedule, Stage }
 
@@ -19,7 +20,15 @@ pub type Event {
 pub Event is Equal
 pub Event is store.Row
 
-pub type Refusal = cutoff_in_past | cutoff_passed | count_closed | diets_closed
+pub type Part = guests | staff
+
+pub type Refusal =
+  | cutoff_in_past
+  | cutoff_passed
+  | count_closed
+  | diets_closed
+  | not_late
+  | does_not_fit
 
 // A new event has nobody in it, until its host sends a count.
 pub fn book(name: Str, schedule: Schedule, now: Moment) -> Event {
@@ -103,6 +112,40 @@ pub fn Event.with_staff(self, staff: Party, now: Moment) -> Event {
   current = @at(now)
   if current.stage is :diets_closed and staff != @staff { fail Refusal.diets_closed }
   Event { ..current, staff }
+}
+
+pub fn Event.party(self, part: Part) -> Party {
+  claim result == if part is :guests { @guests } else { @staff }
+
+  match part {
+    :guests => @guests
+    :staff => @staff
+  }
+}
+
+spec fn Event.is_late(self, part: Part, difference: Difference, now: Moment) -> Bool {
+  (part is :guests and @is_count_closed(now) and difference.count != 0)
+    or (@are_diets_closed(now) and difference.meals != MealChanges {})
+}
+
+// Fails unless a late request may be made for this difference.
+pub fn Event.check_request(self, part: Part, difference: Difference, now: Moment) {
+  claim if not @is_late(part, difference, now) {
+    fails Refusal.not_late
+  } else if not difference.fits(@party(part)) {
+    fails Refusal.does_not_fit
+  } else {
+    succeeds
+  }
+
+  changes_what_is_closed = match @at(now).stage {
+    :open | :guaranteed => false
+    :count_closed => part is :guests and difference.count != 0
+    :diets_closed => difference.meals != MealChanges {}
+  }
+
+  if not changes_what_is_closed { fail Refusal.not_late }
+  if difference.added_to(@party(part)) is none { fail Refusal.does_not_fit }
 }
 
 pub fn Event.with_schedule(self, schedule: Schedule, now: Moment) -> Event {

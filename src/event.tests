@@ -15,6 +15,11 @@ fn party(standard: Count, vegan: Count = 0) -> Party {
   meals.party_of(standard + vegan, Meals { standard, vegan }) else panic("they add up")
 }
 
+fn change(standard: Int, vegan: Int = 0) -> Difference {
+  difference.difference_of(standard + vegan, MealChanges { standard, vegan })
+    else panic("they add up")
+}
+
 // It has 100 guests, and cutoffs at hours 10, 20 and 30.
 fn gala() -> Event {
   book("Gala", cutoffs(10, 20, 30), hour(0)).with_guests(party(100), hour(0))
@@ -66,4 +71,26 @@ test "a cutoff moves only while it's ahead, and only to a time that's ahead" {
   expect gala().with_schedule(cutoffs(10, 25, 35), hour(15)).guarantee == 100
   expect gala().with_schedule(cutoffs(10, 25, 35), hour(20)) fails :cutoff_passed
   expect gala().with_schedule(cutoffs(10, 20, 35), hour(30)) fails :cutoff_passed
+}
+
+test "a request is late from the moment that what it changes is closed" {
+  for (part, asked, closes) in [
+    (Part.guests, change(1), 20),
+    (Part.guests, change(-2, 1), 20),
+    (Part.guests, change(-1, 1), 30),
+    (Part.staff, change(1), 30),
+  ] {
+    expect gala().check_request(part, asked, hour(closes) - 1ms) fails :not_late
+    gala().check_request(part, asked, hour(closes))
+    gala().at(hour(closes)).check_request(part, asked, hour(0))
+  }
+
+  expect gala().check_request(each(Part.all), change(0), hour(30)) fails :not_late
+}
+
+test "a late request has to fit its own part" {
+  expect gala().check_request(:guests, change(-101), hour(19)) fails :not_late
+  expect gala().check_request(:guests, change(-101), hour(20)) fails :does_not_fit
+  expect gala().check_request(:staff, change(-1), hour(30)) fails :does_not_fit
+  gala().check_request(:guests, change(-100), hour(20))
 }

@@ -81,6 +81,11 @@ fn explain(refusal: Refusal) -> error.Error {
     :cutoff_passed => error.conflict("a cutoff that has passed can't move", code: "cutoff_passed")
     :count_closed => error.conflict("the guest count is closed", code: "count_closed")
     :diets_closed => error.conflict("meals are closed", code: "diets_closed")
+    :not_late => error.conflict("that changes nothing that's closed", code: "not_late")
+    :does_not_fit => error.conflict(
+      "that would take a diet below 0, or the count above 1,000,000",
+      code: "does_not_fit",
+    )
   }
 }
 
