@@ -7,15 +7,25 @@ import server/http
 import server/private_rows { Private }
 import server/saved_state { Tx }
 import ./event { Event }
+import ./late_request { LateRequest }
 import ./role as roles { Role }
-import ./state { database, event_in, State }
+import ./state { database, event_in, request_in, State }
 import ./totals { Totals }
+
+// This keeps a coordinator's name apart from a stored person's id.
+const coordinator_prefix = "coordinator:"
+
+pub fn coordinator_name(id: Str) -> Text {
+  id.strip_prefix(coordinator_prefix) else panic("it's a coordinator's id")
+}
 
 // Coordinators' tokens come from a setting, and everyone else's are in the store.
 pub fn sign_in(coordinators: config.Tokens, request: http.SignInRequest) -> auth.SignIn<Text> {
   if auth.verify_token(request.bearer(), coordinators) is some(proof) {
-    // The prefix keeps a coordinator's name apart from a stored person's id.
-    return auth.by_proof_lookup(proof, it => :found("coordinator:{it.id}", Role.coordinator.rank))
+    return auth.by_proof_lookup(
+      proof,
+      it => :found("{coordinator_prefix}{it.id}", Role.coordinator.rank),
+    )
   }
 
   auth.by_hash(request.bearer(), hash => {
@@ -25,11 +35,11 @@ pub fn sign_in(coordinators: config.Tokens, request: http.SignInRequest) -> auth
   })
 }
 
-pub type Action = manage_people | plan_event | see_event | revise_guests | see_totals
+pub type Action = manage_people | plan_event | see_event | revise_guests | see_totals | see_request
 
 table may(role: Role, action: Action) -> Bool {
   :coordinator             | :manage_people or :plan_event => true
-  :coordinator or :host    | :see_event                    => true
+  :coordinator or :host    | :see_event or :see_request    => true
   :host                    | :revise_guests                => true
   :coordinator or :kitchen | :see_totals                   => true
   _                        | _                             => false
@@ -105,4 +115,37 @@ pub fn booking(state: State, viewer: Viewer, id: Str) -> Booking {
 
   stored = error.found(state.events.get(id))
   Booking { host: stored.owner, event: error.found(read_event(viewer, stored)) }
+}
+
+// Who may see a request. Like `sees_event`, it doesn't use `may`.
+pub spec fn sees_request(id: Str, rank: Int, stored: Private<LateRequest>) -> Bool {
+  rank == Role.coordinator.rank or (rank == Role.host.rank and id == stored.owner)
+}
+
+// Returns none if the viewer may not see this request.
+pub fn read_request(viewer: Viewer, stored: Private<LateRequest>) -> LateRequest? {
+  claim (result is not none) == sees_request(viewer.id, viewer.role.rank, stored)
+  claim if result is some(request) { request == request_in(stored) }
+
+  match viewer.role {
+    :host => stored.read(private_rows.read_as(viewer.id))
+    :coordinator => stored.read(private_rows.read_as(stored.owner))
+    :kitchen => none
+  }
+}
+
+pub data Filing { asker: Text, request: LateRequest }
+
+// A host gets 404 for a request that they didn't make, as if it didn't exist.
+pub fn filing(state: State, viewer: Viewer, id: Str) -> Filing {
+  claim succeeds
+    == (state.requests.row(id) is some(row) and sees_request(viewer.id, viewer.role.rank, row))
+  claim if succeeds {
+    state.requests.row(id) is some(row)
+      and result.asker == row.owner
+      and result.request == request_in(row)
+  }
+
+  stored = error.found(state.requests.get(id))
+  Filing { asker: stored.owner, request: error.found(read_request(viewer, stored)) }
 }

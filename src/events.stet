@@ -75,7 +75,7 @@ fn describe(id: Str, host: Str, event: Event) -> EventResponse {
   }
 }
 
-fn explain(refusal: Refusal) -> error.Error {
+pub fn explain(refusal: Refusal) -> error.Error {
   match refusal {
     :cutoff_in_past => error.new(422, "a cutoff has to be in the future", code: "cutoff_in_past")
     :cutoff_passed => error.conflict("a cutoff that has passed can't move", code: "cutoff_passed")

@@ -13,21 +13,27 @@ import ./events
 import ./kitchen
 import ./people
 import ./privacy
+import ./requests
 import ./state { database }
 
-// These are the only ways to look inside a saved event.
+// These are the only ways to look inside a saved event or request.
 claim never uses private_rows.read_as except [
   access.read_event,
+  access.read_request,
   access.read_totals,
   state.State.rules,
   state.State.pass_cutoffs,
 ]
 
-claim never uses private_rows.Private.read_for_index except [state.EventIndexes.add_keys]
+claim never uses private_rows.Private.read_for_index except [
+  state.EventIndexes.add_keys,
+  state.RequestIndexes.add_keys,
+]
 
 fn add_routes(edit router: http.Router<Text>) {
   people.add_routes(edit router)
   events.add_routes(edit router)
+  requests.add_routes(edit router)
   kitchen.add_routes(edit router)
   router.health("/healthz", () => true)
 }

@@ -3,7 +3,7 @@ import tasks
 import server/access_test { Customer }
 import server/request_search
 import server/scenarios { becomes_true, move_clock, set_disk_fault, wait }
-import ./venue { add_person, book, coordinator, cutoffs, day_at, revision, with_server }
+import ./venue { add_person, ask, book, coordinator, cutoffs, day_at, late, revision, with_server }
 
 with scenarios
 
@@ -16,6 +16,12 @@ fn set_up_customer(name: Str) -> Customer {
   _ = coordinator().put("{event}/staff", revision(1))
   _ = coordinator().put("{event}/schedule", cutoffs(1, 2, 3))
 
+  // A second event has closed, and has late requests.
+  closed = book(host, "{name}'s supper")
+  venue.close_now(closed)
+  _ = ask(host.client, closed, "guests", late(1, reason: "{name}'s cousin"))
+  _ = ask(coordinator(), closed, "staff", late(1, reason: "{name}'s photographer"))
+
   Customer {
     people: [host.client],
     staff: [coordinator(), kit],
@@ -25,6 +31,7 @@ fn set_up_customer(name: Str) -> Customer {
       "POST /events",
       "DELETE /events/:id",
       "/events/:id/staff",
+      "/events/:id/staff/requests",
       "/events/:id/schedule",
       "/events/:id/totals",
     ],

@@ -1,7 +1,9 @@
-// What no change to an event may do, whichever route or job makes it. `State.rules` tests each
-// change against these. They're worded from NOTES.md, and on purpose call none of Event's methods,
-// so that a slip there can't change them too.
+// What no change to an event or a request may do, whichever route or job makes it. `State.rules`
+// tests each change against these. They're worded from NOTES.md, and on purpose call none of those
+// types' methods, so that a slip there can't change them too.
+import ./difference { MealChanges }
 import ./event { Event }
+import ./late_request { LateRequest }
 
 pub data Change { before: Event, after: Event, now: Moment }
 
@@ -47,4 +49,15 @@ fn Change.keeps_cutoff(self, number: Int) -> Bool {
 pub fn Change.keeps_to_roles(self, by_host: Bool, by_coordinator: Bool) -> Bool {
   (by_host or @after.guests == @before.guests)
     and (by_coordinator or (@after.staff == @before.staff and @after.schedule == @before.schedule))
+}
+
+pub fn is_late(request: LateRequest, event: Event) -> Bool {
+  passed = event.stage.cutoffs_passed
+  (passed >= 2 and request.part is :guests and request.difference.count != 0)
+    or (passed >= 3 and request.difference.meals != MealChanges {})
+}
+
+pub fn keeps_wording(before: LateRequest, after: LateRequest) -> Bool {
+  LateRequest { status, settled_at, settled_by, .. } = after
+  after == LateRequest { ..before, status, settled_at, settled_by }
 }

@@ -6,6 +6,7 @@ import server/private_rows { Private }
 import server/saved_state { Tx }
 import server/store
 import ./event { Event }
+import ./late_request { LateRequest }
 import ./promises { Change }
 import ./role { Role }
 
@@ -39,10 +40,22 @@ EventIndexes is store.Indexes<Text, Private<Event>> {
   }
 }
 
-// An event's owner is its host. Only access.stet and this module can look inside one.
+pub data RequestIndexes { event_and_part: store.Index<(Text, Text)> }
+
+RequestIndexes is store.Indexes<Text, Private<LateRequest>> {
+  fn add_keys(edit self, _id: Text, stored: Private<LateRequest>) {
+    request = stored.read_for_index(@event_and_part)
+    @event_and_part.add((request.event, request.part.name))
+  }
+}
+
+// An event's owner is its host, and a request's is whoever asked. Only access.stet and this module
+// can look inside them.
 pub type State {
   pub people: store.Table<Text, Person, store.InMemory, PersonIndexes> = store.Table(),
   pub events: store.Table<Text, Private<Event>, store.InMemory, EventIndexes> = store.Table(),
+  pub requests: store.Table<Text, Private<LateRequest>, store.InMemory, RequestIndexes> =
+    store.Table(),
 }
 
 pub State is store.Tables
@@ -69,7 +82,7 @@ pub State is saved_state.Stored {
   }
 
   fn rules(before: State, after: State, edit tx: Tx) {
-    State { people, events } = after  // A new table won't compile until it's listed here.
+    State { people, events, requests } = after  // A new table won't compile until it's listed here.
     by_coordinator = tx.role == Role.coordinator.rank
 
     people_managed = people.all_changes(before.people, (_, _, _) => by_coordinator)
@@ -152,6 +165,44 @@ pub State is saved_state.Stored {
 
     kept_times = tx.keeps_rule("no time is set after the year 9999", times_fit)
     proved require kept_times
+
+    asked_properly = requests.all_changes(before.requests, (_, old_row, new_row) => {
+      (none, some(row)) = (old_row, new_row) else return true
+      request = open(row)
+      may_ask = match request.part {
+        :guests => events.get(request.event) is some(event) and event.owner == tx.user_id
+        :staff => by_coordinator
+      }
+
+      may_ask
+        and row.owner == tx.user_id
+        and request.status is :pending
+        and request.asked_at == tx.now
+    })
+
+    kept_asking =
+      tx.keeps_rule("a request starts pending, and comes from its part's role", asked_properly)
+    proved require kept_asking
+
+    // So a request's event has its guarantee, and can't be removed.
+    asked_late = requests.all_changes(before.requests, (_, old_row, new_row) => {
+      (none, some(row)) = (old_row, new_row) else return true
+      request = open(row)
+      events.get(request.event) is some(event) and promises.is_late(request, open(event))
+    })
+
+    kept_late = tx.keeps_rule("a request is for something that's saved as closed", asked_late)
+    proved require kept_late
+
+    requests_stay = requests.all_changes(before.requests, (_, old_row, new_row) => {
+      was = old_row else return true
+      new_row is some(row)
+        and row.owner == was.owner
+        and promises.keeps_wording(open(was), open(row))
+    })
+
+    kept_requests = tx.keeps_rule("a request is never erased or reworded", requests_stay)
+    proved require kept_requests
   }
 }
 
@@ -166,6 +217,8 @@ fn all_revisions(before: State, after: State, now: Moment, rule: fn(Str, Change)
 // The event in a row, for claims. Code has to ask access.stet.
 pub spec fn event_in(stored: Private<Event>) -> Event { open(stored) }
 
-fn open(stored: Private<Event>) -> Event {
+pub spec fn request_in(stored: Private<LateRequest>) -> LateRequest { open(stored) }
+
+fn open<T: Copy + Owned>(stored: Private<T>) -> T {
   stored.read(private_rows.read_as(stored.owner)) else panic("an owner can read their row")
 }

@@ -1,6 +1,7 @@
 // These tests break each rule in `State.rules` on purpose. The routes never do, so nothing else
 // would notice if a rule were weakened.
-import ./event as banquet
+import ./difference { Difference, MealChanges }
+import ./event as banquet { Part }
 import ./meals { Count, Meals, Party }
 import ./schedule { Schedule }
 
@@ -27,24 +28,38 @@ fn gala(guarantee_hour: Int = 10) -> Event {
   empty_gala(guarantee_hour).with_guests(party(100), hour(0))
 }
 
-// The name of the first rule that an edit breaks, or "". Ann's event is `saved` before the edit.
+// The event is Ann's.
+fn state_with(event: Event) -> State {
+  var state = State {}
+  for host in ["ann", "bo"] {
+    state.people.put(host, Person { name: host, role: :host, token_hash: none })
+  }
+
+  state.events.put("gala", Private("ann", event))
+  state
+}
+
+// The name of the first rule that an edit breaks, or "".
+fn first_broken(
+  before: State,
+  user: Str,
+  at_hour: Int,
+  make_edit: fn(edit State) fails banquet.Refusal,
+) -> Text {
+  role: Role = if user == "cora" { :coordinator } else { :host }
+  var after = copy before, tx = saved_state.fake_tx(user, hour(at_hour), role.rank)
+  make_edit(edit after)
+  saved_state.run_rules(before, after, edit tx)
+  if tx.broken_rule is some(rule) { "{rule.text()}" } else { "" }
+}
+
 fn broken_after(
   saved: Event,
   user: Str,
   at_hour: Int,
   make_edit: fn(edit State) fails banquet.Refusal,
 ) -> Text {
-  var before = State {}
-  for host in ["ann", "bo"] {
-    before.people.put(host, Person { name: host, role: :host, token_hash: none })
-  }
-
-  before.events.put("gala", Private("ann", saved))
-  role: Role = if user == "cora" { :coordinator } else { :host }
-  var after = copy before, tx = saved_state.fake_tx(user, hour(at_hour), role.rank)
-  make_edit(edit after)
-  saved_state.run_rules(before, after, edit tx)
-  if tx.broken_rule is some(rule) { "{rule.text()}" } else { "" }
+  first_broken(state_with(saved), user, at_hour, make_edit)
 }
 
 fn broken_by(user: Str, at_hour: Int, make_edit: fn(edit State) fails banquet.Refusal) -> Text {
@@ -191,4 +206,78 @@ test "no time is set after the year 9999, but an older event that has one still 
 
   expect broken_by_replacing(moved, "ann", 10, moved.with_guests(party(80), hour(10))) == ""
   expect broken_by_replacing(moved, "cora", 0, gala()) == ""
+}
+
+fn change(standard: Int, vegan: Int = 0) -> Difference {
+  changes = MealChanges { standard, vegan }
+  difference.difference_of(standard + vegan, changes) else panic("they add up")
+}
+
+// A pending request for two more standard meals.
+fn cousins(part: Part = :guests) -> LateRequest {
+  LateRequest { event: "gala", part, difference: change(2), reason: "Cousins", asked_at: hour(30) }
+}
+
+// The event has been saved as it was at `saved_hour`.
+fn broken_by_asking(user: Str, asker: Str, request: LateRequest, saved_hour: Int = 30) -> Text {
+  row = Private(asker, request)
+  broken_after(gala().at(hour(saved_hour)), user, 30, state => state.requests.put("new", row))
+}
+
+test "a request starts pending, and comes from its part's role" {
+  expect broken_by_asking("ann", "ann", cousins()) == ""
+  expect broken_by_asking("cora", "cora", cousins(:staff)) == ""
+  for (user, asker, request) in [
+    ("bo", "bo", cousins()),
+    ("cora", "cora", cousins()),
+    ("cora", "ann", cousins()),
+    ("ann", "bo", cousins()),
+    ("ann", "ann", cousins(:staff)),
+    ("ann", "ann", LateRequest { ..cousins(), asked_at: hour(29) }),
+    ("ann", "ann", LateRequest { ..cousins(), status: :withdrawn, settled_at: hour(30) }),
+  ] {
+    expect broken_by_asking(user, asker, request).contains("starts pending")
+  }
+}
+
+test "a request is for something that's saved as closed" {
+  expect broken_by_asking("ann", "ann", cousins(), saved_hour: 20) == ""
+  for (user, saved_hour, request) in [
+    ("ann", 19, cousins()),
+    ("ann", 29, LateRequest { ..cousins(), difference: change(-1, 1) }),
+    ("ann", 30, LateRequest { ..cousins(), difference: change(0) }),
+    ("cora", 29, cousins(:staff)),
+    ("cora", 30, LateRequest { ..cousins(:staff), event: "nothing" }),
+  ] {
+    expect broken_by_asking(user, user, request, saved_hour).contains("saved as closed")
+  }
+}
+
+// Ann's request is `saved` as "late", and her event has closed. The edit is made at hour 35.
+fn broken_with_request(
+  saved: LateRequest,
+  user: Str,
+  make_edit: fn(edit State) fails banquet.Refusal,
+) -> Text {
+  var before = state_with(gala().at(hour(30)))
+  before.requests.put("late", Private("ann", saved))
+  first_broken(before, user, 35, make_edit)
+}
+
+test "a request is never erased or reworded" {
+  user = each("ann", "cora")
+  expect broken_with_request(cousins(), user, state => state.requests.remove("late"))
+    .contains("erased")
+  for (asker, request) in [
+    ("bo", cousins()),
+    ("ann", cousins(:staff)),
+    ("ann", LateRequest { ..cousins(), event: "ball" }),
+    ("ann", LateRequest { ..cousins(), difference: change(1, 1) }),
+    ("ann", LateRequest { ..cousins(), reason: "Aunts" }),
+    ("ann", LateRequest { ..cousins(), asked_at: hour(31) }),
+  ] {
+    row = Private(asker, request)
+    expect broken_with_request(cousins(), user, state => state.requests.put("late", row))
+      .contains("reworded")
+  }
 }

@@ -1,7 +1,7 @@
 // Helpers for the scenes, which run the real server on a simulated network, disk and clock.
 import json
 import time
-import server/scenarios { Reply, TestClient, as_user }
+import server/scenarios { Reply, TestClient, as_user, wait }
 import ./main
 
 fn token_of(name: Str) -> Text { "a-long-token-for-the-coordinator-{name}" }
@@ -58,6 +58,18 @@ pub fn book(host: Member, name: Str = "Gala", starts: Int = 40) -> Text {
   "/events/{reply.text_at("id")}"
 }
 
+// Brings an event's cutoffs forward, and waits the few seconds until they've all passed.
+pub fn close_now(event: Str) {
+  now = Clock.now()
+  schedule = json.object()
+    .put("guarantee_at", now + 1s)
+    .put("count_closes_at", now + 2s)
+    .put("diets_close_at", now + 3s)
+    .put("starts_at", day_at(40))
+  expect coordinator().put("{event}/schedule", schedule.finish()).status() == 200
+  wait(5s)
+}
+
 // The body of a revision whose meals add up.
 pub fn revision(standard: Int, vegan: Int = 0) -> Text {
   meals = json.object().put("standard", standard).put("vegan", vegan)
@@ -73,4 +85,20 @@ pub fn pages(client: TestClient, list: Str, query: Str = "") -> List<List<Text>>
     if page.json_at("next") == "null" { return found }
     cursor = page.text_at("next")
   }
+}
+
+// The body of a late request whose meal changes add up.
+pub fn late(standard: Int, vegan: Int = 0, reason: Str = "Two cousins") -> Text {
+  json.object()
+    .put("count_change", standard + vegan)
+    .object("meal_changes", json.object().put("standard", standard).put("vegan", vegan))
+    .put("reason", reason)
+    .finish()
+}
+
+// Makes a late request for "guests" or "staff", and returns its path.
+pub fn ask(client: TestClient, event: Str, part: Str, body: Str) -> Text {
+  reply = client.post("{event}/{part}/requests", body)
+  expect reply.status() == 201
+  "/requests/{reply.text_at("id")}"
 }

@@ -1,0 +1,124 @@
+// The routes by which late changes are asked for and settled.
+import error
+import json { Json }
+import server/http { Created, Reply, Request, Response, SignedIn }
+import server/private_rows { Private }
+import server/saved_state { Tx }
+import server/verbs { Verbs }
+import ./access
+import ./difference { Difference, MealChanges, Shift }
+import ./event { Part }
+import ./events
+import ./late_request { LateRequest, Status }
+import ./state { database, Name, request_in, State }
+
+pub fn add_routes(edit router: http.Router<Text>) {
+  router.write("POST /events/:id/guests/requests", ask_for_guests)
+  router.write("POST /events/:id/staff/requests", ask_for_staff)
+  router.read("GET /requests/:id", show)
+}
+
+pub data RequestResponse {
+  id: Text,
+  event: Text,
+  part: Part,
+  count_change: Int,
+  meal_changes: MealChanges,
+  reason: Text,
+  status: Status,
+  asked_at: Moment,
+  settled_at: Moment?,
+  settled_by: Text?,
+}
+
+RequestResponse is Json { writes_null = true }
+
+fn describe(id: Str, asked: LateRequest) -> RequestResponse {
+  claim result.id == id and result.event == asked.event and result.part == asked.part
+  claim result.count_change == asked.difference.count
+  claim result.meal_changes == asked.difference.meals
+  claim result.reason == asked.reason and result.status == asked.status
+  claim result.asked_at == asked.asked_at and result.settled_at == asked.settled_at
+
+  RequestResponse {
+    id,
+    event: asked.event,
+    part: asked.part,
+    count_change: asked.difference.count,
+    meal_changes: asked.difference.meals,
+    reason: asked.reason,
+    status: asked.status,
+    asked_at: asked.asked_at,
+    settled_at: asked.settled_at,
+    settled_by: asked.settled_by.map(by => access.coordinator_name(by)),
+  }
+}
+
+data NewRequest is Json { count_change: Shift, meal_changes: MealChanges, reason: Name }
+
+fn NewRequest.difference(self) -> Difference {
+  difference.difference_of(@count_change, @meal_changes) else fail error.new(
+    422,
+    "the meal changes add up to {@meal_changes.total()}, but the count change is {@count_change}",
+    code: "meals_mismatch",
+  )
+}
+
+fn ask_for_guests(caller: SignedIn<Text>, request: Request, id: Str, new: NewRequest) -> Response {
+  database.write(request, caller, (state, tx) => {
+    make_request(edit state, edit tx, access.writer_for(tx, :revise_guests), id, :guests, new)
+  })
+}
+
+fn ask_for_staff(caller: SignedIn<Text>, request: Request, id: Str, new: NewRequest) -> Response {
+  database.write(request, caller, (state, tx) => {
+    make_request(edit state, edit tx, access.writer_for(tx, :plan_event), id, :staff, new)
+  })
+}
+
+fn make_request(
+  edit state: State,
+  edit tx: Tx,
+  viewer: access.Viewer,
+  event_id: Str,
+  part: Part,
+  new: NewRequest,
+) -> Response {
+  booking = access.booking(state, viewer, event_id)
+  wanted = new.difference()
+  booking.event.check_request(part, wanted, tx.now) catch refusal { fail events.explain(refusal) }
+  made = state.requests.count_by(it => it.event_and_part, (event_id, part.name))
+  if made >= late_request.max_per_part {
+    fail error.conflict("the event has too many requests for that", code: "too_many_requests")
+  }
+
+  // The cutoff is saved with the request. Otherwise a clock that's set back could reopen the event,
+  // which could then be removed, or take an approved change into its guarantee.
+  state.events.put(event_id, Private(booking.host, booking.event.at(tx.now)))
+
+  id = tx.new_id()
+  asked = LateRequest {
+    event: event_id,
+    part,
+    difference: wanted,
+    reason: new.reason,
+    asked_at: tx.now,
+  }
+
+  state.requests.insert(id, Private(tx.user_id, asked))
+  Created(describe(id, asked)).respond()
+}
+
+fn show(caller: SignedIn<Text>, request: Request, id: Str) -> RequestResponse {
+  database.read(request, state => request_reply(state, caller, id))
+}
+
+pub fn request_reply(state: State, caller: SignedIn<Text>, id: Str) -> RequestResponse {
+  claim succeeds
+    == (state.requests.row(id) is some(row) and access.sees_request(caller.id, caller.role, row))
+  claim if succeeds {
+    state.requests.row(id) is some(row) and result == describe(id, request_in(row))
+  }
+
+  describe(id, access.filing(state, access.viewer_for(caller, :see_request), id).request)
+}

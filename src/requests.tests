@@ -1,0 +1,98 @@
+import server/scenarios { day, move_clock, wait }
+import ./venue {
+  Member, add_person, ask, coordinator, day_at, late, refusal, revision, with_server,
+}
+
+with scenarios
+
+// Books an event with 100 guests, of whom 10 are vegan, and 8 staff plates.
+fn gala(host: Member) -> Text {
+  event = venue.book(host)
+  expect host.client.put("{event}/guests", revision(90, 10)).status() == 200
+  expect coordinator().put("{event}/staff", revision(8)).status() == 200
+  event
+}
+
+test "a request is recorded as pending, and changes nothing else" {
+  with_server(() => {
+    ann = add_person("ann", "host")
+    event = gala(ann)
+    wait(31 * day)
+    before = (ann.client.get(event).body, coordinator().get("{event}/totals").body)
+
+    for (client, part) in [(ann.client, "guests"), (coordinator(), "staff")] {
+      asked = client.post("{event}/{part}/requests", late(-1, 3))
+      expect asked.status() == 201 and "/events/{asked.text_at("event")}" == event
+      expect asked.text_at("part") == part and asked.int_at("count_change") == 2
+      expect asked.json_at("meal_changes")
+        == `{"standard":-1,"vegetarian":0,"vegan":3,"gluten_free":0,"halal":0,"kosher":0}`
+      expect asked.text_at("reason") == "Two cousins" and asked.text_at("status") == "pending"
+      expect asked.is_time_near("asked_at", 0s)
+      expect asked.json_at("settled_at") == "null" and asked.json_at("settled_by") == "null"
+      expect client.get("/requests/{asked.text_at("id")}").body == asked.body
+    }
+
+    expect (ann.client.get(event).body, coordinator().get("{event}/totals").body) == before
+  })
+}
+
+test "a request gets the first refusal that applies" {
+  with_server(() => {
+    (ann, bo) = (add_person("ann", "host"), add_person("bo", "host"))
+    event = gala(ann)
+    path = "{event}/guests/requests"
+    mismatch = `{"count_change":2,"meal_changes":{"vegan":-11},"reason":"Cousins"}`
+    expect bo.client.post(path, mismatch).status() == 404
+    expect refusal(ann.client.post(path, mismatch)) == "422 meals_mismatch"
+    expect refusal(ann.client.post(path, late(0, -11))) == "409 not_late"
+
+    wait(31 * day)
+    for _ in 0..100 { _ = ask(ann.client, event, "guests", late(0, -10)) }
+    expect refusal(ann.client.post(path, mismatch)) == "422 meals_mismatch"
+    expect refusal(ann.client.post(path, late(0))) == "409 not_late"
+    expect refusal(ann.client.post(path, late(0, -11))) == "409 does_not_fit"
+    expect refusal(ann.client.post(path, late(999_901))) == "409 does_not_fit"
+    expect refusal(ann.client.post(path, late(999_900))) == "409 too_many_requests"
+  })
+}
+
+test "a malformed request gets 400" {
+  with_server(() => {
+    ann = add_person("ann", "host")
+    event = gala(ann)
+    wait(31 * day)
+    for body in [
+      late(1_000_001, -1),
+      late(1, -1_000_001),
+      late(1_000_000, 1),
+      late(-1_000_000, -1),
+      late(1, reason: ""),
+      late(1, reason: " "),
+      late(1, reason: "x".repeat(201)),
+      `{"count_change":1,"meal_changes":{"standard":1}}`,
+      `{"count_change":0,"reason":"Cousins"}`,
+      `{"meal_changes":{"standard":-1,"vegan":1},"reason":"Cousins"}`,
+      `{"count_change":1,"meal_changes":{"paleo":1},"reason":"Cousins"}`,
+      `{"count_change":1,"meal_changes":{"vegan":1},"reason":"Cousins","status":"approved"}`,
+    ] {
+      expect ann.client.post("{event}/guests/requests", body).status() == 400
+      expect coordinator().post("{event}/staff/requests", body).status() == 400
+    }
+  })
+}
+
+test "a request saves its cutoff, so setting the clock back doesn't reopen the event" {
+  with_server(() => {
+    ann = add_person("ann", "host")
+    event = gala(ann)
+
+    // No time passes, so the job that saves cutoffs doesn't run.
+    move_clock(21 * day)
+    expect ann.client.get(event).text_at("stage") == "open"
+    _ = ask(ann.client, event, "guests", late(2))
+    move_clock(-21 * day)
+
+    expect ann.client.get(event).int_at("guarantee") == 100
+    expect refusal(coordinator().delete(event)) == "409 guaranteed"
+  })
+}
