@@ -35,14 +35,23 @@ pub fn sign_in(coordinators: config.Tokens, request: http.SignInRequest) -> auth
   })
 }
 
-pub type Action = manage_people | plan_event | see_event | revise_guests | see_totals | see_request
+pub type Action =
+  | manage_people
+  | plan_event
+  | see_event
+  | revise_guests
+  | see_totals
+  | see_request
+  | decide_request
+  | withdraw_request
 
 table may(role: Role, action: Action) -> Bool {
-  :coordinator             | :manage_people or :plan_event => true
-  :coordinator or :host    | :see_event or :see_request    => true
-  :host                    | :revise_guests                => true
-  :coordinator or :kitchen | :see_totals                   => true
-  _                        | _                             => false
+  :coordinator             | :manage_people or :plan_event       => true
+  :coordinator             | :decide_request                     => true
+  :coordinator or :host    | :see_event or :see_request          => true
+  :host                    | :revise_guests or :withdraw_request => true
+  :coordinator or :kitchen | :see_totals                         => true
+  _                        | _                                   => false
 }
 
 // Who is asking. The fields are private, so that handlers can't test a role themselves.

@@ -21,3 +21,17 @@ pub data LateRequest {
 }
   where (settled_at is none) == (status is :pending)
     and (settled_by is none) == (status is :pending | :withdrawn)
+
+pub type Decision = approve(by: Text) | decline(by: Text) | withdraw
+
+// Returns none if it's already settled.
+pub fn LateRequest.settled(self, decision: Decision, now: Moment) -> LateRequest? {
+  claim (result is not none) == (@status is :pending)
+
+  if @status is not :pending { return none }
+  match decision {
+    :approve(by) => LateRequest { ..self, status: :approved, settled_at: now, settled_by: by }
+    :decline(by) => LateRequest { ..self, status: :declined, settled_at: now, settled_by: by }
+    :withdraw => LateRequest { ..self, status: :withdrawn, settled_at: now }
+  }
+}

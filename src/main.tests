@@ -34,6 +34,7 @@ fn set_up_customer(name: Str) -> Customer {
       "/events/:id/staff/requests",
       "/events/:id/schedule",
       "/events/:id/totals",
+      "/requests/:id/decline",
     ],
     refused: [(kit, "/* except /totals /events/:id/totals /healthz")],
   }

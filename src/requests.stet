@@ -9,12 +9,14 @@ import ./access
 import ./difference { Difference, MealChanges, Shift }
 import ./event { Part }
 import ./events
-import ./late_request { LateRequest, Status }
+import ./late_request { Decision, LateRequest, Status }
 import ./state { database, Name, request_in, State }
 
 pub fn add_routes(edit router: http.Router<Text>) {
   router.write("POST /events/:id/guests/requests", ask_for_guests)
   router.write("POST /events/:id/staff/requests", ask_for_staff)
+  router.write("POST /requests/:id/decline", decline)
+  router.write("POST /requests/:id/withdraw", withdraw)
   router.read("GET /requests/:id", show)
 }
 
@@ -107,6 +109,35 @@ fn make_request(
 
   state.requests.insert(id, Private(tx.user_id, asked))
   Created(describe(id, asked)).respond()
+}
+
+fn decline(caller: SignedIn<Text>, request: Request, id: Str) -> Response {
+  database.write(request, caller, (state, tx) => {
+    viewer = access.writer_for(tx, :decide_request)
+    http.json_of(200, describe(id, settle(edit state, viewer, id, :decline(tx.user_id), tx.now)))
+  })
+}
+
+fn withdraw(caller: SignedIn<Text>, request: Request, id: Str) -> Response {
+  database.write(request, caller, (state, tx) => {
+    viewer = access.writer_for(tx, :withdraw_request)
+    http.json_of(200, describe(id, settle(edit state, viewer, id, :withdraw, tx.now)))
+  })
+}
+
+// Saves the decision, and returns the request as it's saved.
+fn settle(
+  edit state: State,
+  viewer: access.Viewer,
+  id: Str,
+  decision: Decision,
+  now: Moment,
+) -> LateRequest {
+  filing = access.filing(state, viewer, id)
+  settled = filing.request.settled(decision, now)
+    else fail error.conflict("the request is already settled", code: "not_pending")
+  state.requests.put(id, Private(filing.asker, settled))
+  settled
 }
 
 fn show(caller: SignedIn<Text>, request: Request, id: Str) -> RequestResponse {

@@ -96,3 +96,30 @@ test "a request saves its cutoff, so setting the clock back doesn't reopen the e
     expect refusal(coordinator().delete(event)) == "409 guaranteed"
   })
 }
+
+test "a request is declined or withdrawn once, and that changes nothing else" {
+  with_server(() => {
+    ann = add_person("ann", "host")
+    event = gala(ann)
+    wait(21 * day)
+    before = ann.client.get(event).body
+
+    for (client, verb, status, by) in [
+      (coordinator("dan"), "decline", "declined", `"dan"`),
+      (ann.client, "withdraw", "withdrawn", "null"),
+    ] {
+      path = ask(ann.client, event, "guests", late(2))
+      wait(1h)
+      settled = client.post("{path}/{verb}", "")
+      expect settled.status() == 200 and settled.text_at("status") == status
+      expect settled.json_at("settled_by") == by
+      expect settled.is_time_near("settled_at", 0s) and settled.is_time_near("asked_at", -1h)
+
+      expect refusal(coordinator().post("{path}/decline", "")) == "409 not_pending"
+      expect refusal(ann.client.post("{path}/withdraw", "")) == "409 not_pending"
+      expect ann.client.get(path).body == settled.body
+    }
+
+    expect ann.client.get(event).body == before
+  })
+}

@@ -203,6 +203,26 @@ pub State is saved_state.Stored {
 
     kept_requests = tx.keeps_rule("a request is never erased or reworded", requests_stay)
     proved require kept_requests
+
+    settled_once = requests.all_old_rows(before.requests, row => open(row).status is :pending)
+    kept_settled = tx.keeps_rule("a request that's settled never changes", settled_once)
+    proved require kept_settled
+
+    settled_properly = requests.all_changes(before.requests, (_, old_row, new_row) => {
+      (some(_), some(row)) = (old_row, new_row) else return true
+      request = open(row)
+      may_settle = match request.status {
+        :approved | :declined => by_coordinator and request.settled_by == tx.user_id
+        :withdrawn => request.part is :guests and row.owner == tx.user_id
+        :pending => false
+      }
+
+      may_settle and request.settled_at == tx.now
+    })
+
+    kept_settling =
+      tx.keeps_rule("a coordinator decides a request, or its host withdraws it", settled_properly)
+    proved require kept_settling
   }
 }
 

@@ -281,3 +281,39 @@ test "a request is never erased or reworded" {
       .contains("reworded")
   }
 }
+
+fn decided(decision: late_request.Decision, at_hour: Int = 35) -> LateRequest {
+  cousins().settled(decision, hour(at_hour)) else panic("it's pending")
+}
+
+fn broken_by_settling(saved: LateRequest, user: Str, request: LateRequest) -> Text {
+  broken_with_request(saved, user, state => state.requests.put("late", Private("ann", request)))
+}
+
+test "a request that's settled never changes" {
+  saved =
+    decided(each(late_request.Decision.approve("dan"), :decline("dan"), :withdraw), at_hour: 31)
+  for (user, request) in [
+    ("cora", cousins()),
+    ("cora", decided(:approve("cora"))),
+    ("cora", decided(:decline("cora"))),
+    ("ann", decided(:withdraw)),
+  ] {
+    expect broken_by_settling(saved, user, request).contains("never changes")
+  }
+}
+
+test "a coordinator decides a request, or its host withdraws it" {
+  expect broken_by_settling(cousins(), "cora", decided(:decline("cora"))) == ""
+  expect broken_by_settling(cousins(), "ann", decided(:withdraw)) == ""
+  for (user, request) in [
+    ("ann", decided(:approve("ann"))),
+    ("ann", decided(:decline("ann"))),
+    ("cora", decided(:decline("dan"))),
+    ("cora", decided(:decline("cora"), at_hour: 34)),
+    ("cora", decided(:withdraw)),
+    ("bo", decided(:withdraw)),
+  ] {
+    expect broken_by_settling(cousins(), user, request).contains("decides")
+  }
+}
