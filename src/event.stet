@@ -14,6 +14,7 @@ pub type Event {
   pub readonly guests: Party,
   pub readonly staff: Party,
   pub readonly guarantee: Count?,
+  pub readonly late_changes: List<LateChange> = [],  // In order of approval.
 }
   claim (@guarantee is none) == (@stage is :open)
 
@@ -21,6 +22,9 @@ pub Event is Equal
 pub Event is store.Row
 
 pub type Part = guests | staff
+
+// What an approved request did to its event. `request` is its id.
+pub data LateChange { request: Text, at: Moment, part: Part, difference: Difference }
 
 pub type Refusal =
   | cutoff_in_past
@@ -38,6 +42,7 @@ pub fn book(name: Str, schedule: Schedule, now: Moment) -> Event {
   }
 
   claim if succeeds { result.guests.count == 0 and result.staff.count == 0 }
+  claim if succeeds { result.late_changes.is_empty() }
 
   if schedule.guarantee_at <= now { fail Refusal.cutoff_in_past }
   nobody = meals.nobody()
@@ -146,6 +151,25 @@ pub fn Event.check_request(self, part: Part, difference: Difference, now: Moment
 
   if not changes_what_is_closed { fail Refusal.not_late }
   if difference.added_to(@party(part)) is none { fail Refusal.does_not_fit }
+}
+
+// Adds an approved difference to its part as that now stands, whatever is closed.
+pub fn Event.with_late_change(self, change: LateChange) -> Event {
+  claim succeeds == change.difference.fits(@party(change.part))
+
+  // A late change neither lowers the least that the host owes, nor lets more changes in after it.
+  claim if succeeds { result.guarantee == @at(change.at).guarantee }
+  claim if succeeds {
+    result.stage == @at(change.at).stage and result.schedule == @schedule
+  }
+
+  party = change.difference.added_to(@party(change.part)) else fail Refusal.does_not_fit
+  current = @at(change.at)
+  late_changes = @late_changes + [change]
+  match change.part {
+    :guests => Event { ..current, guests: party, late_changes }
+    :staff => Event { ..current, staff: party, late_changes }
+  }
 }
 
 pub fn Event.with_schedule(self, schedule: Schedule, now: Moment) -> Event {

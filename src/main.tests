@@ -20,7 +20,8 @@ fn set_up_customer(name: Str) -> Customer {
   closed = book(host, "{name}'s supper")
   venue.close_now(closed)
   _ = ask(host.client, closed, "guests", late(1, reason: "{name}'s cousin"))
-  _ = ask(coordinator(), closed, "staff", late(1, reason: "{name}'s photographer"))
+  plate = ask(coordinator(), closed, "staff", late(1, reason: "{name}'s photographer"))
+  _ = coordinator().post("{plate}/approve", "")
 
   Customer {
     people: [host.client],
@@ -34,6 +35,7 @@ fn set_up_customer(name: Str) -> Customer {
       "/events/:id/staff/requests",
       "/events/:id/schedule",
       "/events/:id/totals",
+      "/requests/:id/approve",
       "/requests/:id/decline",
     ],
     refused: [(kit, "/* except /totals /events/:id/totals /healthz")],

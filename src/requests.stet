@@ -7,7 +7,7 @@ import server/saved_state { Tx }
 import server/verbs { Verbs }
 import ./access
 import ./difference { Difference, MealChanges, Shift }
-import ./event { Part }
+import ./event { LateChange, Part }
 import ./events
 import ./late_request { Decision, LateRequest, Status }
 import ./state { database, Name, request_in, State }
@@ -15,6 +15,7 @@ import ./state { database, Name, request_in, State }
 pub fn add_routes(edit router: http.Router<Text>) {
   router.write("POST /events/:id/guests/requests", ask_for_guests)
   router.write("POST /events/:id/staff/requests", ask_for_staff)
+  router.write("POST /requests/:id/approve", approve)
   router.write("POST /requests/:id/decline", decline)
   router.write("POST /requests/:id/withdraw", withdraw)
   router.read("GET /requests/:id", show)
@@ -109,6 +110,25 @@ fn make_request(
 
   state.requests.insert(id, Private(tx.user_id, asked))
   Created(describe(id, asked)).respond()
+}
+
+// If the request no longer fits, the whole change fails, and so it stays pending.
+fn approve(caller: SignedIn<Text>, request: Request, id: Str) -> Response {
+  database.write(request, caller, (state, tx) => {
+    viewer = access.writer_for(tx, :decide_request)
+    approved = settle(edit state, viewer, id, :approve(tx.user_id), tx.now)
+    change = LateChange {
+      request: id,
+      at: tx.now,
+      part: approved.part,
+      difference: approved.difference,
+    }
+
+    booking = access.booking(state, viewer, approved.event)
+    event = booking.event.with_late_change(change) catch refusal { fail events.explain(refusal) }
+    state.events.put(approved.event, Private(booking.host, event))
+    http.json_of(200, describe(id, approved))
+  })
 }
 
 fn decline(caller: SignedIn<Text>, request: Request, id: Str) -> Response {

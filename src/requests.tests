@@ -115,11 +115,65 @@ test "a request is declined or withdrawn once, and that changes nothing else" {
       expect settled.json_at("settled_by") == by
       expect settled.is_time_near("settled_at", 0s) and settled.is_time_near("asked_at", -1h)
 
+      expect refusal(coordinator().post("{path}/approve", "")) == "409 not_pending"
       expect refusal(coordinator().post("{path}/decline", "")) == "409 not_pending"
       expect refusal(ann.client.post("{path}/withdraw", "")) == "409 not_pending"
       expect ann.client.get(path).body == settled.body
     }
 
     expect ann.client.get(event).body == before
+  })
+}
+
+test "an approval changes its own part once, and the bill but not the guarantee" {
+  with_server(() => {
+    ann = add_person("ann", "host")
+    event = gala(ann)
+    wait(41 * day)
+    for (client, part, body, expected) in [
+      (ann.client, "guests", late(1, 2), (103, 12, 8, 103)),
+      (coordinator(), "staff", late(-3), (103, 12, 5, 103)),
+      (ann.client, "guests", late(-91, -12), (0, 0, 5, 100)),
+    ] {
+      path = ask(client, event, part, body)
+      approved = coordinator().post("{path}/approve", "")
+      expect approved.text_at("status") == "approved" and approved.text_at("settled_by") == "cora"
+      expect refusal(coordinator("dan").post("{path}/approve", "")) == "409 not_pending"
+      expect refusal(coordinator("dan").post("{path}/decline", "")) == "409 not_pending"
+
+      saved = ann.client.get(event)
+      (guests, vegans) = (saved.int_at("guests.count"), saved.int_at("guests.meals.vegan"))
+      expect (guests, vegans, saved.int_at("staff.count"), saved.int_at("billable_guests"))
+        == expected
+      expect saved.int_at("guarantee") == 100 and saved.text_at("stage") == "diets_closed"
+    }
+  })
+}
+
+test "a request that no longer fits stays pending, and can be approved once it fits again" {
+  with_server(() => {
+    ann = add_person("ann", "host")
+    event = gala(ann)
+    wait(21 * day)
+    (fewer, most) = (
+      ask(ann.client, event, "guests", late(0, -10)),
+      ask(ann.client, event, "guests", late(999_900)),
+    )
+    one_more = ask(ann.client, event, "guests", late(1))
+    expect coordinator().post("{one_more}/approve", "").status() == 200
+    before = ann.client.put("{event}/guests", revision(92, 9)).body
+
+    for path in [fewer, most] {
+      expect refusal(coordinator().post("{path}/approve", "")) == "409 does_not_fit"
+      expect ann.client.get(path).text_at("status") == "pending"
+    }
+
+    expect ann.client.get(event).body == before
+    expect ann.client.put("{event}/guests", revision(91, 10)).status() == 200
+    for path in [fewer, most] {
+      expect coordinator().post("{path}/approve", "").status() == 200
+    }
+
+    expect ann.client.get(event).int_at("guests.count") == 999_991
   })
 }

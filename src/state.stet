@@ -141,7 +141,7 @@ pub State is saved_state.Stored {
     proved require kept_guarantee
 
     closed_holds = all_revisions(before, after, tx.now, (_, it) => it.keeps_what_is_closed())
-    kept_closed = tx.keeps_rule("a closed count or meal doesn't change", closed_holds)
+    kept_closed = tx.keeps_rule("what's closed moves only by a late change", closed_holds)
     proved require kept_closed
 
     cutoffs_hold = all_revisions(before, after, tx.now, (_, it) => it.keeps_cutoffs())
@@ -223,6 +223,43 @@ pub State is saved_state.Stored {
     kept_settling =
       tx.keeps_rule("a coordinator decides a request, or its host withdraws it", settled_properly)
     proved require kept_settling
+
+    exactness_holds = all_revisions(before, after, tx.now, (_, it) => it.follows_its_late_change())
+    kept_exact =
+      tx.keeps_rule("an event moves by exactly the late change that it gains", exactness_holds)
+    proved require kept_exact
+
+    // The request was pending until this change, so it can't be used twice.
+    changes_approved = events.all_changes(before.events, (id, old_row, new_row) => {
+      event = open(new_row else return true)
+      was = old_row else return event.late_changes.is_empty()
+      if event.late_changes == open(was).late_changes { return true }
+
+      added = event.late_changes.last() else return false
+      asked = open(before.requests.get(added.request) else return false)
+      settled = open(requests.get(added.request) else return false)
+      asked.status is :pending
+        and settled.status is :approved
+        and (asked.event == id
+          and asked.part == added.part
+          and asked.difference == added.difference)
+    })
+
+    kept_approved =
+      tx.keeps_rule("a late change is the request that's just been approved", changes_approved)
+    proved require kept_approved
+
+    approvals_applied = requests.all_changes(before.requests, (id, _, new_row) => {
+      request = open(new_row else return true)
+      if request.status is not :approved { return true }
+
+      earlier = open(before.events.get(request.event) else return false).late_changes
+      latest = open(events.get(request.event) else return false).late_changes
+      latest.size > earlier.size and latest.last() is some(added) and added.request == id
+    })
+
+    kept_applied = tx.keeps_rule("an approval takes effect on its event", approvals_applied)
+    proved require kept_applied
   }
 }
 

@@ -1,7 +1,7 @@
 // These tests break each rule in `State.rules` on purpose. The routes never do, so nothing else
 // would notice if a rule were weakened.
 import ./difference { Difference, MealChanges }
-import ./event as banquet { Part }
+import ./event as banquet { LateChange, Part }
 import ./meals { Count, Meals, Party }
 import ./schedule { Schedule }
 
@@ -316,4 +316,79 @@ test "a coordinator decides a request, or its host withdraws it" {
   ] {
     expect broken_by_settling(cousins(), user, request).contains("decides")
   }
+}
+
+fn closed_gala() -> Event { gala().at(hour(30)) }
+
+// What approving `cousins()` adds to its event.
+fn entry() -> LateChange {
+  LateChange { request: "late", at: hour(35), part: :guests, difference: change(2) }
+}
+
+// Cora approves `cousins()`, and saves this event along with it.
+fn broken_by_approving(event: Event) -> Text {
+  broken_with_request(cousins(), "cora", state => {
+    state.requests.put("late", Private("ann", decided(:approve("cora"))))
+    state.events.put("gala", Private("ann", event))
+  })
+}
+
+test "an event moves by exactly the late change that it gains" {
+  expect broken_by_approving(closed_gala().with_late_change(entry())) == ""
+  for event in [
+    gala().with_guests(party(each(98, 101)), hour(10)).with_late_change(entry()),
+    gala().with_guests(party(99, 1), hour(10)).with_late_change(entry()),
+    gala().with_staff(party(1), hour(10)).with_late_change(entry()),
+    closed_gala().with_late_change(entry()).with_late_change(entry()),
+    closed_gala().with_late_change(LateChange { ..entry(), at: hour(34) }),
+  ] {
+    expect broken_by_approving(event).contains("exactly")
+  }
+
+  // Nor is an earlier one dropped or replaced.
+  saved = closed_gala().with_late_change(LateChange { ..entry(), request: "earlier" })
+  replaced = gala().with_guests(party(102), hour(10)).with_late_change(entry())
+  expect broken_by_replacing(saved, "cora", 35, each(closed_gala(), replaced)).contains("exactly")
+}
+
+test "a late change is the request that's just been approved" {
+  for added in [
+    LateChange { ..entry(), request: "other" },
+    LateChange { ..entry(), part: :staff },
+    LateChange { ..entry(), difference: change(1, 1) },
+  ] {
+    expect broken_by_approving(closed_gala().with_late_change(added)).contains("just been approved")
+  }
+
+  changed = Private("ann", closed_gala().with_late_change(entry()))
+  for saved in [cousins(), decided(:approve("cora")), decided(:decline("cora"))] {
+    broken =
+      broken_with_request(saved, each("ann", "cora"), state => state.events.put("gala", changed))
+    expect broken.contains("just been approved")
+  }
+
+  for_ball = LateRequest { ..cousins(), event: "ball" }
+  broken = broken_with_request(for_ball, "cora", state => {
+    state.requests.put("late", Private("ann", LateRequest {
+      ..decided(:approve("cora")),
+      event: "ball",
+    }))
+
+    state.events.put("gala", changed)
+  })
+
+  expect broken.contains("just been approved")
+}
+
+test "an approval takes effect on its event" {
+  expect broken_by_approving(closed_gala()).contains("takes effect")
+}
+
+test "an approval neither changes a guarantee nor reopens a cutoff" {
+  expect broken_by_approving(gala().with_guests(party(98), hour(0)).with_late_change(entry()))
+    .contains("guarantee")
+
+  postponed =
+    gala().with_schedule(Schedule { ..gala().schedule, diets_close_at: hour(38) }, hour(0))
+  expect broken_by_approving(postponed.with_late_change(entry())).contains("reopened")
 }
