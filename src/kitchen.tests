@@ -1,5 +1,7 @@
-import server/scenarios { TestClient, day, wait }
-import ./venue { add_person, book, coordinator, cutoffs, day_at, refusal, revision, with_server }
+import server/scenarios { TestClient, day, move_clock, wait }
+import ./venue {
+  add_person, ask, book, coordinator, cutoffs, day_at, late, refusal, revision, with_server,
+}
 
 with scenarios
 
@@ -64,5 +66,38 @@ test "the kitchen lists the events in a range of dates" {
     expect names_listed(kit, "from={day_at(41)}&until={day_at(42)}") == ["b", "b"]
     expect names_listed(kit, "from={day_at(42)}&until={day_at(40)}").is_empty()
     expect kit.get("/totals?from=soon").status() == 400
+  })
+}
+
+test "the kitchen is shown each approved change, in order of approval" {
+  with_server(() => {
+    (ann, kit) = (add_person("ann", "host"), add_person("kit", "kitchen").client)
+    (event, other) = (book(ann), book(ann))
+    _ = ann.client.put("{event}/guests", revision(10))
+    wait(31 * day)
+
+    guests = ask(ann.client, event, "guests", late(-1, 3))
+    staff = ask(coordinator(), event, "staff", late(1))
+    _ = coordinator().post("{ask(ann.client, event, "guests", late(5))}/decline", "")
+    _ = ann.client.post("{ask(ann.client, event, "guests", late(6))}/withdraw", "")
+    expect kit.get("{event}/totals").json_at("late_changes") == "[]"
+
+    first = coordinator().post("{staff}/approve", "").json_at("settled_at")
+    move_clock(-day)
+    second = coordinator().post("{guests}/approve", "").json_at("settled_at")
+
+    sheet = kit.get("{event}/totals")
+    others = `"gluten_free":0,"halal":0,"kosher":0}}`
+    expect sheet.int_at("late_changes.size") == 2 and sheet.int_at("total_meals") == 13
+    expect sheet.json_at("late_changes.0")
+      == "\{\"at\":{first},"
+        + `"part":"staff","count_change":1,"meal_changes":{"standard":1,"vegetarian":0,"vegan":0,`
+        + others
+    expect sheet.json_at("late_changes.1")
+      == "\{\"at\":{second},"
+        + `"part":"guests","count_change":2,"meal_changes":{"standard":-1,"vegetarian":0,"vegan":3,`
+        + others
+    expect kit.get("/totals").json_at("totals.0") == sheet.body
+    expect kit.get("{other}/totals").json_at("late_changes") == "[]"
   })
 }

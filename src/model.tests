@@ -177,6 +177,7 @@ fn Venue.totals_json(self, event: Banquet) -> Text {
     .put("staff_plates", event.staff.count())
     .object("meals", meals_json(plates))
     .put("total_meals", event.guests.count() + event.staff.count())
+    .put("late_changes", json.decode<json.RawJson>("[]"))
     .finish()
 }
 

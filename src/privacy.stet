@@ -38,6 +38,7 @@ spec fn is_same_job(a: Event, b: Event) -> Bool {
     and a.schedule.starts_at == b.schedule.starts_at
     and a.guests == b.guests
     and a.staff == b.staff
+    and a.late_changes == b.late_changes
 }
 
 // The kitchen is told the same if an event has another host and another guarantee.

@@ -1,8 +1,26 @@
-// The part of an event that the kitchen sees. It has nothing about the host or the bill.
+// The part of an event that the kitchen sees. It has nothing about the host or the bill, nor about
+// who asked for a late change or why.
 import json { Json }
-import ./event { Event }
+import ./difference { MealChanges }
+import ./event { Event, LateChange, Part }
 import ./meals { Meals }
 import ./schedule { Stage }
+
+pub data ShownChange is Json {
+  at: Moment,
+  part: Part,
+  count_change: Int,
+  meal_changes: MealChanges,
+}
+
+fn shown(change: LateChange) -> ShownChange {
+  claim result.at == change.at and result.part == change.part
+  claim result.count_change == change.difference.count
+  claim result.meal_changes == change.difference.meals
+
+  LateChange { at, part, difference, .. } = change
+  ShownChange { at, part, count_change: difference.count, meal_changes: difference.meals }
+}
 
 pub data Totals is Json {
   id: Text,
@@ -14,6 +32,7 @@ pub data Totals is Json {
   staff_plates: Int,
   meals: Meals,
   total_meals: Int,
+  late_changes: List<ShownChange>,
 }
 
 pub fn totals_of(id: Str, event: Event) -> Totals {
@@ -33,6 +52,9 @@ pub fn totals_of(id: Str, event: Event) -> Totals {
     plates == event.guests.meals.by_diet()[diet] + event.staff.meals.by_diet()[diet]
   }
 
+  claim result.late_changes.size == event.late_changes.size
+  claim every i, change in event.late_changes { result.late_changes[i] == shown(change) }
+
   to_cook = meals.combined(event.guests, event.staff)
   Totals {
     id,
@@ -44,5 +66,6 @@ pub fn totals_of(id: Str, event: Event) -> Totals {
     staff_plates: event.staff.count,
     meals: to_cook,
     total_meals: to_cook.total(),
+    late_changes: event.late_changes.map(change => shown(change)),
   }
 }
