@@ -10,6 +10,7 @@ import ./difference { Difference, MealChanges, Shift }
 import ./event { LateChange, Part }
 import ./events
 import ./late_request { Decision, LateRequest, Status }
+import ./paging { PageSize }
 import ./state { database, Name, request_in, State }
 
 pub fn add_routes(edit router: http.Router<Text>) {
@@ -18,6 +19,7 @@ pub fn add_routes(edit router: http.Router<Text>) {
   router.write("POST /requests/:id/approve", approve)
   router.write("POST /requests/:id/decline", decline)
   router.write("POST /requests/:id/withdraw", withdraw)
+  router.read("GET /requests", list)
   router.read("GET /requests/:id", show)
 }
 
@@ -172,4 +174,62 @@ pub fn request_reply(state: State, caller: SignedIn<Text>, id: Str) -> RequestRe
   }
 
   describe(id, access.filing(state, access.viewer_for(caller, :see_request), id).request)
+}
+
+data Wanted is http.Query { status: Status?, event: Text?, cursor: Text = "", limit: PageSize = 50 }
+
+fn Wanted.matches(self, asked: LateRequest) -> Bool {
+  (@status is none or @status == asked.status) and (@event is none or @event == asked.event)
+}
+
+data RequestsResponse { requests: List<RequestResponse>, next: Text? }
+RequestsResponse is Json { writes_null = true }
+
+fn list(caller: SignedIn<Text>, request: Request, wanted: Wanted) -> RequestsResponse {
+  database.read(request, state => list_reply(state, caller, wanted))
+}
+
+fn list_reply(state: State, caller: SignedIn<Text>, wanted: Wanted) -> RequestsResponse {
+  claim if succeeds {
+    every listed in result.requests {
+      state.requests.row(listed.id) is some(row)
+        and access.sees_request(caller.id, caller.role, row)
+        and listed == describe(listed.id, request_in(row))
+    }
+  }
+
+  claim if succeeds {
+    every listed in result.requests {
+      (wanted.status is none or wanted.status == listed.status)
+        and (wanted.event is none or wanted.event == listed.event)
+    }
+  }
+
+  // Each walk is in order of id, which is oldest first. The index only shortens it.
+  viewer = access.viewer_for(caller, :see_request)
+  page = if wanted.event is some(event) {
+    rows = state.requests.all_with_key(it => it.event, event)
+    rows.page(wanted.cursor, wanted.limit, (id, stored) => describe_to(viewer, wanted, id, stored))
+  } else if viewer.only_host() is some(host) {
+    rows = state.requests.all_with_key(it => it.asker, host)
+    rows.page(wanted.cursor, wanted.limit, (id, stored) => describe_to(viewer, wanted, id, stored))
+  } else if wanted.status is some(status) {
+    rows = state.requests.all_with_key(it => it.status, status.name)
+    rows.page(wanted.cursor, wanted.limit, (id, stored) => describe_to(viewer, wanted, id, stored))
+  } else {
+    rows = state.requests.all()
+    rows.page(wanted.cursor, wanted.limit, (id, stored) => describe_to(viewer, wanted, id, stored))
+  }
+
+  RequestsResponse { requests: page.items, next: page.next }
+}
+
+fn describe_to(
+  viewer: access.Viewer,
+  wanted: Wanted,
+  id: Str,
+  stored: Private<LateRequest>,
+) -> RequestResponse? {
+  asked = try access.read_request(viewer, stored)
+  if wanted.matches(asked) { describe(id, asked) } else { none }
 }

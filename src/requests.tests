@@ -1,4 +1,4 @@
-import server/scenarios { day, move_clock, wait }
+import server/scenarios { TestClient, day, kill, move_clock, start, wait }
 import ./venue {
   Member, add_person, ask, coordinator, day_at, late, refusal, revision, with_server,
 }
@@ -175,5 +175,81 @@ test "a request that no longer fits stays pending, and can be approved once it f
     }
 
     expect ann.client.get(event).int_at("guests.count") == 999_991
+  })
+}
+
+fn reasons(client: TestClient, query: Str) -> List<List<Text>> {
+  venue.pages(client, "requests", "limit=2&{query}", field: "reason")
+}
+
+test "requests are listed oldest first, by asker, status and event" {
+  with_server(() => {
+    (ann, bo, cora) = (add_person("ann", "host"), add_person("bo", "host"), coordinator())
+    (first, second, bos) = (gala(ann), gala(ann), gala(bo))
+    wait(31 * day)
+    paths = [
+      (ann.client, second, "guests", "a"),
+      (cora, first, "staff", "b"),
+      (ann.client, first, "guests", "c"),
+      (bo.client, bos, "guests", "d"),
+      (ann.client, first, "guests", "e"),
+      (ann.client, first, "guests", "f"),
+      (cora, first, "staff", "g"),
+    ].map(((client, event, part, reason)) => {
+      move_clock(-1h)
+      ask(client, event, part, late(1, reason: reason))
+    })
+
+    _ = cora.post("{paths[4]}/approve", "")
+    _ = cora.post("{paths[1]}/approve", "")
+    _ = cora.post("{paths[3]}/decline", "")
+    _ = ann.client.post("{paths[0]}/withdraw", "")
+
+    // A restart builds the indexes afresh.
+    if each(false, true) {
+      kill()
+      start([])
+    }
+
+    on_first = "event={first.trim_prefix("/events/")}"
+    expect reasons(cora, "") == [["a", "b"], ["c", "d"], ["e", "f"], ["g"]]
+    expect reasons(cora, "status=pending") == [["c", "f"], ["g"]]
+    expect reasons(cora, "status=approved") == [["b", "e"]]
+    expect reasons(cora, "status=declined") == [["d"]]
+    expect reasons(cora, "status=withdrawn") == [["a"]]
+    expect reasons(cora, on_first) == [["b", "c"], ["e", "f"], ["g"]]
+    expect reasons(cora, "status=approved&{on_first}") == [["b", "e"]]
+
+    // A request that's hidden from a host doesn't give them another page.
+    expect reasons(ann.client, "") == [["a", "c"], ["e", "f"]]
+    expect reasons(ann.client, "status=pending") == [["c", "f"]]
+    expect reasons(ann.client, on_first) == [["c", "e"], ["f"]]
+    expect reasons(ann.client, "status=pending&{on_first}") == [["c", "f"]]
+    expect reasons(bo.client, "") == [["d"]]
+    expect reasons(bo.client, on_first) == [[]]
+
+    expect cora.get("/requests").json_at("requests.4") == cora.get(paths[4]).body
+    for unknown in ["nothing", "x".repeat(10_000)] {
+      expect cora.get("/requests?event={unknown}").body == `{"requests":[],"next":null}`
+    }
+
+    for query in ["status=lost", "limit=0", "limit=201"] {
+      expect cora.get("/requests?{query}").status() == 400
+    }
+  })
+}
+
+test "the queue carries on from a cursor whose request has been settled" {
+  with_server(() => {
+    ann = add_person("ann", "host")
+    event = gala(ann)
+    wait(21 * day)
+    paths = List.filled_by(51, i => ask(ann.client, event, "guests", late(1, reason: "{i}")))
+    page = coordinator().get("/requests?status=pending")
+    expect page.int_at("requests.size") == 50
+    expect coordinator().post("{paths[49]}/approve", "").status() == 200
+
+    rest = coordinator().get("/requests?status=pending&cursor={page.text_at("next")}")
+    expect rest.int_at("requests.size") == 1 and rest.text_at("requests.0.reason") == "50"
   })
 }

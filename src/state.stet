@@ -40,12 +40,20 @@ EventIndexes is store.Indexes<Text, Private<Event>> {
   }
 }
 
-pub data RequestIndexes { event_and_part: store.Index<(Text, Text)> }
+pub data RequestIndexes {
+  event: store.Index<Text>,
+  event_and_part: store.Index<(Text, Text)>,
+  asker: store.Index<Text>,
+  status: store.Index<Text>,
+}
 
 RequestIndexes is store.Indexes<Text, Private<LateRequest>> {
   fn add_keys(edit self, _id: Text, stored: Private<LateRequest>) {
-    request = stored.read_for_index(@event_and_part)
+    request = stored.read_for_index(@event)
+    @event.add(request.event)
     @event_and_part.add((request.event, request.part.name))
+    @asker.add(stored.owner)
+    @status.add(request.status.name)
   }
 }
 

@@ -76,12 +76,17 @@ pub fn revision(standard: Int, vegan: Int = 0) -> Text {
   json.object().put("count", standard + vegan).object("meals", meals).finish()
 }
 
-// Follows the cursor through "events" or "totals", and returns the names on each page.
-pub fn pages(client: TestClient, list: Str, query: Str = "") -> List<List<Text>> {
+// Follows the cursor through a list, and returns a field of each item on each page.
+pub fn pages(
+  client: TestClient,
+  list: Str,
+  query: Str = "",
+  field: Str = "name",
+) -> List<List<Text>> {
   var found = List<List<Text>>(), cursor = ""
   loop {
     page = client.get("/{list}?cursor={cursor}&{query}")
-    found.push(List.filled_by(page.int_at("{list}.size"), i => page.text_at("{list}.{i}.name")))
+    found.push(List.filled_by(page.int_at("{list}.size"), i => page.text_at("{list}.{i}.{field}")))
     if page.json_at("next") == "null" { return found }
     cursor = page.text_at("next")
   }
