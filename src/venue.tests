@@ -7,9 +7,14 @@ import ./main
 fn token_of(name: Str) -> Text { "a-long-token-for-the-coordinator-{name}" }
 
 // The coordinators are cora and dan.
-pub fn with_server(scene: fn()) {
+pub fn with_server(scene: fn()) { with_data([], scene) }
+
+// The same, with these files in the data folder.
+pub fn with_data(saved: [(Str, [u8])], scene: fn()) {
+  paths = saved.map(((name, _)) => "data/{name}")
+  files = List.filled_by(saved.size, i => (paths[i][..], saved[i].1))
   tokens = "cora:{token_of("cora")},dan:{token_of("dan")}"
-  scenarios.run(main.main, settings: ["COORDINATOR_TOKENS={tokens}"], scene)
+  scenarios.run(main.main, settings: ["COORDINATOR_TOKENS={tokens}"], files: files, scene)
 }
 
 pub fn coordinator(name: Str = "cora") -> TestClient {

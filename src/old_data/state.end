@@ -1,0 +1,2 @@
+
+3912014056 3618 13 2 1817
