@@ -1,7 +1,9 @@
 // Writes that are sent again under the same Idempotency-Key.
 import tasks
 import server/scenarios { TestClient, as_user, day, power_loss, start, wait }
-import ./venue { add_person, book, booking, coordinator, cutoffs, refusal, revision, with_server }
+import ./venue {
+  add_person, ask, book, booking, coordinator, cutoffs, late, refusal, revision, with_server,
+}
 
 with scenarios
 
@@ -102,5 +104,69 @@ test "whatever fails, a booking that's retried under its key is made once" {
     listed = coordinator().get("/events")
     expect listed.int_at("events.size") == 1 and listed.json_at("events.0") == retry.body
     expect first.end is not :status(201) or first.body == retry.body
+  })
+}
+
+test "a late request is made and settled once under its keys, even after a power failure" {
+  with_server(() => {
+    ann = add_person("ann", "host")
+    event = book(ann)
+    wait(31 * day)
+    for (asker, part, settler, verb) in [
+      (ann.client, "guests", coordinator(), "approve"),
+      (coordinator(), "staff", coordinator(), "decline"),
+      (ann.client, "guests", ann.client, "withdraw"),
+    ] {
+      (keyed_asker, keyed_settler) = (with_key(asker, "ask to {verb}"), with_key(settler, verb))
+      asked = keyed_asker.post("{event}/{part}/requests", late(2))
+      path = "/requests/{asked.text_at("id")}/{verb}"
+      settled = keyed_settler.post(path, "")
+      expect asked.status() == 201 and settled.status() == 200
+      power_loss()
+      start([])
+
+      expect keyed_asker.post("{event}/{part}/requests", late(2)).body == asked.body
+      expect refusal(keyed_asker.post("{event}/{part}/requests", late(3))) == "409 key_reused"
+      expect keyed_settler.post(path, "").body == settled.body
+    }
+
+    expect coordinator().get("/requests").int_at("requests.size") == 3
+    expect coordinator().get("{event}/totals").int_at("total_meals") == 2
+  })
+}
+
+test "whatever fails, a late request that's retried under its key is made once" {
+  set_time_limit(5m)
+  with_server(() => {
+    ann = add_person("ann", "host")
+    event = book(ann)
+    venue.close_now(event)
+    first = simulate(() => with_key(ann.client).post("{event}/guests/requests", late(2)))
+    wait(2m)
+
+    retry = with_key(ann.client).post("{event}/guests/requests", late(2))
+    expect ann.client.get("/requests").json_at("requests") == "[{retry.body}]"
+    expect first.end is not :status(201) or first.body == retry.body
+  })
+}
+
+test "whatever fails, an approval is saved whole or not at all, and its retry counts once" {
+  set_time_limit(5m)
+  with_server(() => {
+    ann = add_person("ann", "host")
+    event = book(ann)
+    venue.close_now(event)
+    path = ask(ann.client, event, "guests", late(2))
+    first = simulate(() => with_key(coordinator()).post("{path}/approve", ""))
+    wait(2m)
+
+    (status, sheet) = (ann.client.get(path).text_at("status"), coordinator().get("{event}/totals"))
+    saved = (status, sheet.int_at("guest_seats"), sheet.int_at("late_changes.size"))
+    expect saved == ("approved", 2, 1)
+      or (saved == ("pending", 0, 0) and first.end is not :status(200))
+
+    retry = with_key(coordinator()).post("{path}/approve", "")
+    expect retry.status() == 200 and retry.body == ann.client.get(path).body
+    expect ann.client.get(event).int_at("guests.count") == 2
   })
 }

@@ -1,7 +1,6 @@
+import tasks
 import server/scenarios { TestClient, day, kill, move_clock, start, wait }
-import ./venue {
-  Member, add_person, ask, coordinator, day_at, late, refusal, revision, with_server,
-}
+import ./venue { Member, add_person, ask, coordinator, late, refusal, revision, with_server }
 
 with scenarios
 
@@ -251,5 +250,54 @@ test "the queue carries on from a cursor whose request has been settled" {
 
     rest = coordinator().get("/requests?status=pending&cursor={page.text_at("next")}")
     expect rest.int_at("requests.size") == 1 and rest.text_at("requests.0.reason") == "50"
+  })
+}
+
+test "of approvals that arrive together, each counts once, and only while it fits" {
+  with_server(() => {
+    ann = add_person("ann", "host")
+    event = gala(ann)
+    venue.close_now(event)
+    paths = List.filled_by(2, _ => ask(ann.client, event, "guests", late(0, -6)))
+    replies = simulate(only: [], () => tasks.map_index(4, i => {
+      coordinator(if i < 2 { "cora" } else { "dan" }).post("{paths[i % 2]}/approve", "")
+    }))
+
+    refusals = replies.filter(reply => reply.status() != 200).map(reply => refusal(reply))
+    expect refusals.sorted() == ["409 does_not_fit", "409 does_not_fit", "409 not_pending"]
+    sheet = coordinator().get("{event}/totals")
+    expect sheet.int_at("meals.vegan") == 4 and sheet.int_at("late_changes.size") == 1
+  })
+}
+
+test "a revision that races an approval doesn't undo it" {
+  with_server(() => {
+    ann = add_person("ann", "host")
+    event = gala(ann)
+    wait(21 * day)
+    path = ask(ann.client, event, "guests", late(2))
+    replies = simulate(only: [], () => tasks.map_index(2, i => {
+      if i == 0 { return coordinator().post("{path}/approve", "") }
+      ann.client.put("{event}/guests", revision(80, 20))
+    }))
+
+    is_revised = replies[1].status() == 200
+    expect replies[0].status() == 200 and (is_revised or refusal(replies[1]) == "409 count_closed")
+    saved = ann.client.get(event)
+    expect saved.int_at("guests.count") == 102
+    expect saved.int_at("guests.meals.vegan") == if is_revised { 20 } else { 10 }
+  })
+}
+
+test "of requests that arrive together, only one takes the last place" {
+  with_server(() => {
+    event = gala(add_person("ann", "host"))
+    venue.close_now(event)
+    for _ in 0..99 { _ = ask(coordinator(), event, "staff", late(1)) }
+    replies = simulate(only: [], () => {
+      tasks.map(["cora", "dan"], name => coordinator(name).post("{event}/staff/requests", late(1)))
+    })
+
+    expect replies.map(reply => reply.status()).sorted() == [201, 409]
   })
 }
