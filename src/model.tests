@@ -67,7 +67,50 @@ fn schedule_json(days: [Int]) -> Text { cutoffs(days[0], days[1], days[2], days[
 
 fn is_in_order(days: [Int]) -> Bool { days[0] < days[1] < days[2] <= days[3] }
 
-// Requests are made shortly before the time of day of the cutoffs, so a cutoff on `today` is still
+// A late request's change to each of `diets`. The count that's sent is one more if `is_short`.
+type Late = one(Diet, Shift) | swap(from: Diet, to: Diet) | all([Shift; 6]) | short(Diet)
+
+fn Late.change(self) -> Revision {
+  plates = List.filled_by(diets.size, i => match self {
+    :one(diet, shift) => if i == diet { shift } else { 0 }
+    :swap(from, to) => (if i == to { 1 } else { 0 }) - (if i == from { 1 } else { 0 })
+    :all(shifts) => shifts[i]
+    :short(diet) => if i == diet { 1 } else { 0 }
+  })
+
+  Revision { plates, is_short: self is :short(_) }
+}
+
+fn Revision.plus(self, change: Revision) -> Revision? {
+  plates = List.filled_by(diets.size, i => @plates[i] + change.plates[i])
+  if plates.all(it => it >= 0) { Revision { plates } } else { none }
+}
+
+// `event` is a position in the venue's events. The id and the times are taken from replies.
+data Request {
+  id: Text,
+  event: Int,
+  asker: Caller,
+  part: Text,
+  change: Revision,
+  reason: Text,
+  asked_at: Text,
+  status: Text = "pending",
+  settled_at: Text? = none,
+  settled_by: Text? = none,
+}
+
+fn Request.is_seen_by(self, caller: Caller) -> Bool {
+  caller.role == "coordinator" or caller == @asker
+}
+
+table Verb | role: Str     | status: Str {
+  approve  | "coordinator" | "approved"
+  decline  | "coordinator" | "declined"
+  withdraw | "host"        | "withdrawn"
+}
+
+// Calls are made shortly before the time of day of the cutoffs, so a cutoff on `today` is still
 // ahead.
 type Banquet {
   id: Text,
@@ -78,6 +121,7 @@ type Banquet {
   guests: Revision = Revision {},
   staff: Revision = Revision {},
   is_removed: Bool = false,
+  approved: List<Request> = [],
 }
 
 fn Banquet.has_passed(self, cutoff: Int, today: Int) -> Bool { @days[cutoff] < today }
@@ -133,6 +177,48 @@ fn Banquet.remove(edit self, caller: Caller, today: Int) -> Literal {
   "204"
 }
 
+// No run is long enough to reach the limits on a count or on the number of requests.
+fn Banquet.asking_outcome(
+  self,
+  caller: Caller,
+  part: Str,
+  change: Revision,
+  today: Int,
+) -> Literal {
+  is_guests = part == "guests"
+  if caller.role != (if is_guests { "host" } else { "coordinator" }) { return "403 wrong_role" }
+  if not @is_seen_by(caller) { return "404 not_found" }
+  if change.is_short { return "422 meals_mismatch" }
+
+  changes_closed_count = is_guests and @has_passed(1, today) and change.count() != 0
+  changes_closed_meal = @has_passed(2, today) and change.plates.any(it => it != 0)
+  if not changes_closed_count and not changes_closed_meal { return "409 not_late" }
+  if (if is_guests { @guests } else { @staff }).plus(change) is none { return "409 does_not_fit" }
+  "201"
+}
+
+fn Banquet.settle(
+  edit self,
+  caller: Caller,
+  verb: Verb,
+  edit request: Request,
+  at: Text?,
+) -> Literal {
+  if caller.role != verb.role { return "403 wrong_role" }
+  if not request.is_seen_by(caller) { return "404 not_found" }
+  if request.status != "pending" { return "409 not_pending" }
+  if verb is :approve {
+    edit party = if request.part == "guests" { @guests } else { @staff }
+    party = party.plus(request.change) else return "409 does_not_fit"
+  }
+
+  request.status = verb.status
+  request.settled_at = at
+  if verb is not :withdraw { request.settled_by = caller.name }
+  if verb is :approve { @approved.push(request) }
+  "200"
+}
+
 fn booking_outcome(caller: Caller, host: Caller, days: [Int], today: Int) -> Literal {
   if not is_in_order(days) { return "400 bad_request" }
   if caller.role != "coordinator" { return "403 wrong_role" }
@@ -145,8 +231,13 @@ fn outcome(reply: Reply) -> Text {
   if reply.status() < 400 { "{reply.status()}" } else { venue.refusal(reply) }
 }
 
-// The model, and the people who call the server. `events` is in the order of booking.
-type Venue { people: List<venue.Member>, events: List<Banquet> = [], today: Int = 0 }
+// The model, and the people who call the server. `events` and `requests` are oldest first.
+type Venue {
+  people: List<venue.Member>,
+  events: List<Banquet> = [],
+  requests: List<Request> = [],
+  today: Int = 0,
+}
 
 fn Venue.client(self, caller: Caller) -> TestClient { @people[Int(caller)].client }
 
@@ -167,6 +258,15 @@ fn Venue.event_json(self, event: Banquet) -> Text {
 
 fn Venue.totals_json(self, event: Banquet) -> Text {
   plates = List.filled_by(diets.size, i => event.guests.plates[i] + event.staff.plates[i])
+  late_changes = event.approved.map(
+    request => json.object()
+      .put("at", request.settled_at)
+      .put("part", request.part)
+      .put("count_change", request.change.count())
+      .object("meal_changes", meals_json(request.change.plates))
+      .finish()
+  )
+
   json.object()
     .put("id", event.id)
     .put("name", event.name)
@@ -177,8 +277,31 @@ fn Venue.totals_json(self, event: Banquet) -> Text {
     .put("staff_plates", event.staff.count())
     .object("meals", meals_json(plates))
     .put("total_meals", event.guests.count() + event.staff.count())
-    .put("late_changes", json.decode<json.RawJson>("[]"))
+    .put("late_changes", json.decode<json.RawJson>("[{late_changes.join(",")}]"))
     .finish()
+}
+
+fn Venue.request_json(self, request: Request) -> Text {
+  json.object()
+    .put("id", request.id)
+    .put("event", @events[request.event].id)
+    .put("part", request.part)
+    .put("count_change", request.change.count())
+    .object("meal_changes", meals_json(request.change.plates))
+    .put("reason", request.reason)
+    .put("status", request.status)
+    .put("asked_at", request.asked_at)
+    .put("settled_at", request.settled_at)
+    .put("settled_by", request.settled_by)
+    .finish()
+}
+
+fn Venue.check_requests(self) {
+  for caller in [Caller.ann, :bo, :dan] {
+    seen = @requests.filter(request => request.is_seen_by(caller))
+    bodies = seen.map(request => @request_json(request))
+    expect @client(caller).get("/requests?limit=200").json_at("requests") == "[{bodies.join(",")}]"
+  }
 }
 
 // Compares every field of every event, in each list and by itself.
@@ -233,8 +356,40 @@ fn Venue.write(edit self, caller: Caller, at: Int, write: Write) {
   if expected == "200" { expect reply.body == @event_json(@events[at]) }
 }
 
-// A Few picks an event, counting back from the latest. Most steps are taken by someone who may take
-// them, and the `any_` ones by anyone.
+fn Venue.ask(edit self, caller: Caller, at: Int, part: Str, late: Late) {
+  (change, reason) = (late.change(), "Reason {@requests.size}")
+  body = json.object()
+    .put("count_change", change.count())
+    .object("meal_changes", meals_json(change.plates))
+    .put("reason", reason)
+  reply = @client(caller).post("/events/{@events[at].id}/{part}/requests", body.finish())
+  expect outcome(reply) == @events[at].asking_outcome(caller, part, change, @today)
+  if reply.status() != 201 { return }
+
+  (id, asked_at) = (reply.text_at("id"), reply.text_at("asked_at"))
+  request = Request { id, event: at, asker: caller, part, change, reason, asked_at }
+  expect reply.body == @request_json(request) and reply.is_time_near("asked_at", 0s)
+  @requests.push(request)
+}
+
+// With no `by`, the request's host withdraws it, or `planner` decides it.
+fn Venue.settle(edit self, by: Caller?, planner: Caller, back: Few, verb: Verb) {
+  if @requests.is_empty() { return }
+  at = @requests.size - 1 - back % @requests.size
+  var request = @requests[at]
+  caller = by else (if verb is :withdraw { @events[request.event].host } else { planner })
+
+  reply = @client(caller).post("/requests/{request.id}/{verb.name}", "")
+  settled_at = if reply.status() == 200 { some(reply.text_at("settled_at")) } else { none }
+  expect outcome(reply) == @events[request.event].settle(caller, verb, edit request, settled_at)
+  if reply.status() != 200 { return }
+
+  expect reply.body == @request_json(request) and reply.is_time_near("settled_at", 0s)
+  @requests[at] = request
+}
+
+// A Few picks an event or a request, counting back from the latest. Most steps are taken by someone
+// who may take them, and the `any_` ones by anyone.
 type Step =
   | guests(Few, Meals)
   | staff(Few, Meals)
@@ -243,6 +398,11 @@ type Step =
   | book(is_anns: Bool, move: Move)
   | any_write(Caller, Few, Write)
   | any_booking(by: Caller, host: Caller)
+  | late_guests(Few, Late)
+  | late_staff(Few, Late)
+  | settle(Few, Verb)
+  | any_request(Caller, Few, is_guests: Bool, late: Late)
+  | any_settling(Caller, Few, Verb)
   | days_pass(Few)
   | lose_power
 
@@ -258,6 +418,13 @@ fn Venue.take_step(edit self, step: Step, planner: Caller) {
     :book(is_anns, move) => @book(planner, if is_anns { :ann } else { :bo }, move.after(usual_days))
     :any_write(caller, back, write) => @write(caller, @pick(back), write)
     :any_booking(by, host) => @book(by, host, usual_days)
+    :late_guests(back, late) => @ask(@events[@pick(back)].host, @pick(back), "guests", late)
+    :late_staff(back, late) => @ask(planner, @pick(back), "staff", late)
+    :settle(back, verb) => @settle(none, planner, back, verb)
+    :any_request(caller, back, is_guests, late) => {
+      @ask(caller, @pick(back), if is_guests { "guests" } else { "staff" }, late)
+    }
+    :any_settling(caller, back, verb) => @settle(caller, planner, back, verb)
     :days_pass(days) => {
       wait(day * days)
       @today += days
@@ -269,8 +436,7 @@ fn Venue.take_step(edit self, step: Step, planner: Caller) {
   }
 }
 
-test "the server agrees with the model" (steps: List<Step>) with scenarios {
-  set_time_limit(5m)
+fn compare(steps: [Step]) {
   with_server(() => {
     people = Caller.all.map(caller => if caller.role == "coordinator" {
       venue.Member { id: "coordinator:{caller.name}", client: coordinator(caller.name) }
@@ -288,6 +454,28 @@ test "the server agrees with the model" (steps: List<Step>) with scenarios {
     for i, step in steps {
       model.take_step(step, planner: if i % 2 == 0 { :cora } else { :dan })
       model.check_reads()
+      model.check_requests()
     }
   })
+}
+
+test "the server agrees with the model" (steps: List<Step>) with scenarios {
+  set_time_limit(5m)
+  compare(steps)
+}
+
+// Ann's diets have closed, and Bo's count. Both have asked for something, and so has a coordinator.
+test "the server agrees with the model once requests are pending" (steps: List<Step>)
+    with scenarios {
+  set_time_limit(5m)
+  opening: List<Step> = [
+    :days_pass(2),
+    :days_pass(2),
+    :late_guests(0, :one(3, -2)),
+    :late_guests(1, :swap(2, 3)),
+    :late_guests(1, :one(2, -1)),
+    :late_staff(1, :one(5, 2)),
+  ]
+
+  compare(opening + steps)
 }
