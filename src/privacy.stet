@@ -1,5 +1,5 @@
-// Proves that asking for one event, or for its totals, gives away nothing that's hidden from the
-// caller, even by a refusal. Nothing calls this code. Each proof makes the replies, changes the
+// Proves that asking for one event, its totals or one request gives away nothing that's hidden from
+// the caller, even by a refusal. Nothing calls this code. Each proof makes the replies, changes the
 // secret and makes them again. A proof can't compare two walks of an index, so privacy.tests has
 // the lists and the writes.
 import error
@@ -8,6 +8,8 @@ import server/private_rows { Private }
 import ./event { Event }
 import ./events { EventResponse }
 import ./kitchen
+import ./late_request { LateRequest }
+import ./requests { RequestResponse }
 import ./role { Role }
 import ./state { event_in, State }
 import ./totals { Totals }
@@ -18,15 +20,16 @@ fn outcome<T>(reply: fn() -> T fails error.Error) -> Outcome<T> {
   :replied(reply() catch refusal { return :refused(refusal) })
 }
 
-// What the caller gets from `GET /events/:id` and from `GET /events/:id/totals`.
+// What the caller gets from `GET /events/:id`, `GET /events/:id/totals` and `GET /requests/:id`.
 fn replies(
   state: State,
   caller: SignedIn<Text>,
   id: Str,
-) -> (Outcome<EventResponse>, Outcome<Totals>) {
+) -> (Outcome<EventResponse>, Outcome<Totals>, Outcome<RequestResponse>) {
   (
     outcome(() => events.event_reply(state, caller, id)),
     outcome(() => kitchen.totals_reply(state, caller, id)),
+    outcome(() => requests.request_reply(state, caller, id)),
   )
 }
 
@@ -76,6 +79,43 @@ pub fn host_learns_nothing_of_anothers_event(
 
   before = replies(state, caller, asked_id)
   state.events.remove(id)
+  after = replies(state, caller, asked_id)
+  proof_only(identical(before, after))
+}
+
+// The kitchen is told the same whatever a request says, and whoever made it.
+pub fn kitchen_learns_no_reason_or_asker(
+  edit state: State,
+  caller: SignedIn<Text>,
+  asked_id: Str,
+  id: Str,
+  other: Private<LateRequest>,
+) -> ProofOnly<Bool> fails nothing {
+  claim result
+
+  if caller.role != Role.kitchen.rank { return proof_only(true) }
+
+  before = replies(state, caller, asked_id)
+  state.requests.put(id, other)
+  after = replies(state, caller, asked_id)
+  proof_only(identical(before, after))
+}
+
+// A host is told the same if a request that they didn't make isn't there at all.
+pub fn host_learns_nothing_of_anothers_request(
+  edit state: State,
+  caller: SignedIn<Text>,
+  asked_id: Str,
+  id: Str,
+) -> ProofOnly<Bool> fails nothing {
+  claim result
+
+  if caller.role != Role.host.rank { return proof_only(true) }
+  stored = state.requests.get(id) else return proof_only(true)
+  if stored.owner == caller.id { return proof_only(true) }
+
+  before = replies(state, caller, asked_id)
+  state.requests.remove(id)
   after = replies(state, caller, asked_id)
   proof_only(identical(before, after))
 }
