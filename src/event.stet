@@ -3,6 +3,7 @@
 import server/store
 import ./difference { Difference, MealChanges }
 import ./meals { Count, Party }
+import ./promises { Change }
 import ./schedule { Schedule, Stage }
 
 // The stage is saved, and isn't just worked out from the time, so that setting the clock back can't
@@ -156,9 +157,19 @@ pub fn Event.check_request(self, part: Part, difference: Difference, now: Moment
 // Adds an approved difference to its part as that now stands, whatever is closed.
 pub fn Event.with_late_change(self, change: LateChange) -> Event {
   claim succeeds == change.difference.fits(@party(change.part))
+  claim if succeeds {
+    result.name == @name and result.late_changes == @late_changes + [change]
+  }
 
-  // A late change neither lowers the least that the host owes, nor lets more changes in after it.
-  claim if succeeds { result.guarantee == @at(change.at).guarantee }
+  claim if succeeds {
+    Change { before: self, after: result, now: change.at }.follows_its_late_change()
+  }
+
+  // A late change neither alters the least that the host owes, nor lets more changes in after it.
+  claim if succeeds {
+    Change { before: self, after: result, now: change.at }.keeps_guarantee()
+  }
+
   claim if succeeds {
     result.stage == @at(change.at).stage and result.schedule == @schedule
   }

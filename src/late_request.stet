@@ -1,6 +1,7 @@
 // A request to change something that a cutoff has closed.
 import ./difference { Difference }
 import ./event { Part }
+import ./promises
 import ./state { Name }
 
 // For each part of an event, counting those that are settled.
@@ -27,6 +28,9 @@ pub type Decision = approve(by: Text) | decline(by: Text) | withdraw
 // Returns none if it's already settled.
 pub fn LateRequest.settled(self, decision: Decision, now: Moment) -> LateRequest? {
   claim (result is not none) == (@status is :pending)
+  claim if result is some(settled) {
+    promises.keeps_wording(self, settled) and settled.settled_at == now
+  }
 
   if @status is not :pending { return none }
   match decision {

@@ -4,6 +4,7 @@ import json { Json }
 import server/http { Created, Reply, Request, Response, SignedIn }
 import server/private_rows { Private }
 import server/saved_state { Tx }
+import server/store
 import server/verbs { Verbs }
 import ./access
 import ./difference { Difference, MealChanges, Shift }
@@ -11,7 +12,7 @@ import ./event { LateChange, Part }
 import ./events
 import ./late_request { Decision, LateRequest, Status }
 import ./paging { PageSize }
-import ./state { database, Name, request_in, State }
+import ./state { database, event_in, Name, request_in, State }
 
 pub fn add_routes(edit router: http.Router<Text>) {
   router.write("POST /events/:id/guests/requests", ask_for_guests)
@@ -81,6 +82,13 @@ fn ask_for_staff(caller: SignedIn<Text>, request: Request, id: Str, new: NewRequ
   })
 }
 
+fn check_room(state: State, event_id: Str, part: Part) {
+  made = state.requests.count_by(it => it.event_and_part, (event_id, part.name))
+  if made >= late_request.max_per_part {
+    fail error.conflict("the event has too many requests for that", code: "too_many_requests")
+  }
+}
+
 fn make_request(
   edit state: State,
   edit tx: Tx,
@@ -89,13 +97,21 @@ fn make_request(
   part: Part,
   new: NewRequest,
 ) -> Response {
+  claim tx.now == old tx.now and tx.user_id == old tx.user_id and tx.role == old tx.role
+
+  // Asking changes no event, except to save the cutoffs that this one has passed.
+  claim if succeeds { state.events.differs_only_at(old state.events, event_id) }
+  claim if succeeds {
+    (old state).events.row(event_id) is some(was)
+      and state.events.row(event_id) is some(row)
+      and row.owner == was.owner
+      and identical(event_in(row), event_in(was).at(tx.now))
+  }
+
   booking = access.booking(state, viewer, event_id)
   wanted = new.difference()
   booking.event.check_request(part, wanted, tx.now) catch refusal { fail events.explain(refusal) }
-  made = state.requests.count_by(it => it.event_and_part, (event_id, part.name))
-  if made >= late_request.max_per_part {
-    fail error.conflict("the event has too many requests for that", code: "too_many_requests")
-  }
+  check_room(state, event_id, part)
 
   // The cutoff is saved with the request. Otherwise a clock that's set back could reopen the event,
   // which could then be removed, or take an approved change into its guarantee.
@@ -195,41 +211,47 @@ fn list_reply(state: State, caller: SignedIn<Text>, wanted: Wanted) -> RequestsR
       state.requests.row(listed.id) is some(row)
         and access.sees_request(caller.id, caller.role, row)
         and listed == describe(listed.id, request_in(row))
+        and wanted.matches(request_in(row))
     }
   }
 
-  claim if succeeds {
-    every listed in result.requests {
-      (wanted.status is none or wanted.status == listed.status)
-        and (wanted.event is none or wanted.event == listed.event)
-    }
-  }
-
-  // Each walk is in order of id, which is oldest first. The index only shortens it.
-  viewer = access.viewer_for(caller, :see_request)
-  page = if wanted.event is some(event) {
-    rows = state.requests.all_with_key(it => it.event, event)
-    rows.page(wanted.cursor, wanted.limit, (id, stored) => describe_to(viewer, wanted, id, stored))
-  } else if viewer.only_host() is some(host) {
-    rows = state.requests.all_with_key(it => it.asker, host)
-    rows.page(wanted.cursor, wanted.limit, (id, stored) => describe_to(viewer, wanted, id, stored))
-  } else if wanted.status is some(status) {
-    rows = state.requests.all_with_key(it => it.status, status.name)
-    rows.page(wanted.cursor, wanted.limit, (id, stored) => describe_to(viewer, wanted, id, stored))
-  } else {
-    rows = state.requests.all()
-    rows.page(wanted.cursor, wanted.limit, (id, stored) => describe_to(viewer, wanted, id, stored))
-  }
-
-  RequestsResponse { requests: page.items, next: page.next }
+  page = page_for(state, access.viewer_for(caller, :see_request), wanted)
+  RequestsResponse { requests: page.items.map(it => describe(it.id, it.request)), next: page.next }
 }
 
-fn describe_to(
+data Match { id: Text, request: LateRequest }
+
+// Each of these walks is in order of id, which is oldest first. An index only makes it shorter.
+fn page_for(state: State, viewer: access.Viewer, wanted: Wanted) -> store.Page<Match> {
+  claim every found in result.items {
+    state.requests.row(found.id) is some(row)
+      and match_for(viewer, wanted, found.id, row) == some(found)
+  }
+
+  Wanted { cursor, limit, .. } = wanted
+  if wanted.event is some(event) {
+    rows = state.requests.all_with_key(it => it.event, event)
+    rows.page(cursor, limit, (id, stored) => match_for(viewer, wanted, id, stored))
+  } else if viewer.only_host() is some(host) {
+    rows = state.requests.all_with_key(it => it.asker, host)
+    rows.page(cursor, limit, (id, stored) => match_for(viewer, wanted, id, stored))
+  } else if wanted.status is some(status) {
+    rows = state.requests.all_with_key(it => it.status, status.name)
+    rows.page(cursor, limit, (id, stored) => match_for(viewer, wanted, id, stored))
+  } else {
+    rows = state.requests.all()
+    rows.page(cursor, limit, (id, stored) => match_for(viewer, wanted, id, stored))
+  }
+}
+
+fn match_for(
   viewer: access.Viewer,
   wanted: Wanted,
   id: Str,
   stored: Private<LateRequest>,
-) -> RequestResponse? {
-  asked = try access.read_request(viewer, stored)
-  if wanted.matches(asked) { describe(id, asked) } else { none }
+) -> Match? {
+  claim if result is some(found) { found.id == id }
+
+  request = try access.read_request(viewer, stored)
+  if wanted.matches(request) { Match { id, request } } else { none }
 }

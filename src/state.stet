@@ -221,7 +221,7 @@ pub State is saved_state.Stored {
       request = open(row)
       may_settle = match request.status {
         :approved | :declined => by_coordinator and request.settled_by == tx.user_id
-        :withdrawn => request.part is :guests and row.owner == tx.user_id
+        :withdrawn => tx.role == Role.host.rank and row.owner == tx.user_id
         :pending => false
       }
 

@@ -316,6 +316,12 @@ test "a coordinator decides a request, or its host withdraws it" {
   ] {
     expect broken_by_settling(cousins(), user, request).contains("decides")
   }
+
+  var before = state_with(closed_gala())
+  before.requests.put("plate", Private("cora", cousins(:staff)))
+  withdrawn = Private("cora", LateRequest { ..decided(:withdraw), part: :staff })
+  expect first_broken(before, "cora", 35, state => state.requests.put("plate", withdrawn))
+    .contains("decides")
 }
 
 fn closed_gala() -> Event { gala().at(hour(30)) }
