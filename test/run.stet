@@ -1,5 +1,6 @@
 // A short check of the built server, for what a simulation can't show: real sockets, files and
-// time. It takes the largest event that's allowed through a cutoff and a kill.
+// time. It takes the largest event that's allowed through its cutoffs, all the late requests that
+// it may have, and two kills.
 import exec
 import json { Json }
 import settings
@@ -10,7 +11,9 @@ const most = 1_000_000
 
 data Added is Json { id: Text, token: Text = "" }
 data Bill is Json { guarantee: Int?, billable_guests: Int }
-data Totals is Json { total_meals: Int }
+data LateChange is Json { count_change: Int }
+data Totals is Json { total_meals: Int, late_changes: List<LateChange> }
+data Listed is Json { requests: List<Added> }
 
 // Starts the server, and waits until it says that it's ready.
 fn start() -> exec.Child {
@@ -37,12 +40,20 @@ fn put_count(by: web.Client, id: Str, part: Str, count: Int) {
   _ = by.request("/events/{id}/{part}", web.Request { method: "PUT", body: :json(body.finish()) })
 }
 
-fn schedule(guarantee_at: Moment) -> json.Writer {
+fn ask(by: web.Client, id: Str, part: Str, change: Int) -> Text {
+  body = json.object()
+    .put("count_change", change)
+    .object("meal_changes", json.object().put("vegan", change))
+    .put("reason", "🍰".repeat(200))
+  by.post_json<Added>("/events/{id}/{part}/requests", body.finish()).id
+}
+
+fn schedule(guarantee_at: Moment, gap: Duration = 24h) -> json.Writer {
   json.object()
     .put("guarantee_at", guarantee_at)
-    .put("count_closes_at", guarantee_at + 24h)
-    .put("diets_close_at", guarantee_at + 48h)
-    .put("starts_at", guarantee_at + 72h)
+    .put("count_closes_at", guarantee_at + gap)
+    .put("diets_close_at", guarantee_at + gap * 2)
+    .put("starts_at", guarantee_at + gap * 3)
 }
 
 fn main() {
@@ -60,7 +71,8 @@ fn main() {
   put_count(host, id, "guests", most)
   put_count(coordinator, id, "staff", most)
 
-  soon = schedule(Clock.now() + 5s).finish()
+  guarantee_at = Clock.now() + 5s
+  soon = schedule(guarantee_at).finish()
   _ = coordinator.request("/events/{id}/schedule", web.Request { method: "PUT", body: :json(soon) })
   _ = Timer.sleep(6s)
   put_count(host, id, "guests", 10)
@@ -73,6 +85,33 @@ fn main() {
 
   if coordinator.get_json<Totals>("/events/{id}/totals").total_meals != most + 10 {
     panic("the totals are wrong")
+  }
+
+  gap = Clock.now() + 5s - guarantee_at
+  closing = schedule(guarantee_at, gap).finish()
+  _ = coordinator.request("/events/{id}/schedule", web.Request {
+    method: "PUT",
+    body: :json(closing),
+  })
+
+  _ = Timer.sleep(guarantee_at + gap * 2 + 1s - Clock.now())
+
+  // The guests swing between 10 and the limit, and the staff between the limit and 0.
+  for i in 0..100 {
+    sign = if i % 2 == 0 { 1 } else { -1 }
+    guests = ask(host, id, "guests", sign * (most - 10))
+    staff = ask(coordinator, id, "staff", -sign * most)
+    for asked in [guests, staff] {
+      _ = coordinator.request("/requests/{asked}/approve", web.Request { method: "POST" })
+    }
+  }
+
+  _ = exec.stop(server, :kill, 0s)
+  server = start()
+  totals = coordinator.get_json<Totals>("/events/{id}/totals")
+  approved = coordinator.get_json<Listed>("/requests?status=approved&limit=200").requests
+  if totals.total_meals != most + 10 or totals.late_changes.size != 200 or approved.size != 200 {
+    panic("the late changes are wrong")
   }
 
   if exec.stop(server, :term, 10s) is not :exited(0) { panic("the server didn't stop cleanly") }
