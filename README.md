@@ -10,9 +10,9 @@ venue keeps meal totals and the guaranteed minimum straight.
 | `count_closed` | `count_closes_at` | fixed | closed | may change |
 | `diets_closed` | `diets_close_at` | fixed | closed | closed |
 
-Coordinators can't make exceptions after a cutoff, but may move one that's still ahead. The diets
-are `standard`, `vegetarian`, `vegan`, `gluten_free`, `halal` and `kosher`. NOTES.md has the finer
-rules, and the questions that the spec leaves open.
+What's closed changes only by a late request that a coordinator approves. Coordinators may also move
+a cutoff that's still ahead. The diets are `standard`, `vegetarian`, `vegan`, `gluten_free`, `halal`
+and `kosher`. NOTES.md has the finer rules, and the question that the spec leaves open.
 
 ## Running it
 
@@ -22,6 +22,8 @@ rules, and the questions that the spec leaves open.
 
 `COORDINATOR_TOKENS` lists each coordinator as `name:token`, with commas between them. `HOST` and
 `PORT` say where to listen (127.0.0.1:8080), and `DATA` is the folder for the data (`data`).
+Data from before late requests opens as it is. That version won't start on it once a request has
+been made, so take a backup first if you may go back.
 
 Once it's listening, this adds a host, books their event, and fills it in:
 
@@ -50,16 +52,22 @@ Once it's listening, this adds a host, books their event, and fills it in:
 | `PUT /events/:id/staff` | coordinator | The same for staff plates |
 | `PUT /events/:id/schedule` | coordinator | Replaces the four times |
 | `DELETE /events/:id` | coordinator | Removes an event that has no guarantee yet |
-| `GET /events/:id/totals` | kitchen, coordinator | Shows the meals to cook, by diet |
+| `POST /events/:id/guests/requests` | its host | Asks for a late change to the guests |
+| `POST /events/:id/staff/requests` | coordinator | The same for staff plates |
+| `POST /requests/:id/approve`, `POST /requests/:id/decline` | coordinator | Settles a pending request |
+| `POST /requests/:id/withdraw` | the host who asked | Takes a pending request back |
+| `GET /requests`, `GET /requests/:id` | coordinator, the host who asked | Shows requests. The list is narrowed by `status` and `event`, both optional |
+| `GET /events/:id/totals` | kitchen, coordinator | Shows the meals to cook, by diet, and the `late_changes` |
 | `GET /totals` | kitchen, coordinator | The same for each event that starts at or after `from` and before `until`, both optional |
 | `GET /healthz` | anyone | Says whether the server is ready |
 
 Times are RFC 3339, and are shown in UTC, where an event has to start before the year 10000.
 
-Events are listed by start time. A list takes `limit` (1 to 200, or 50 if it's left out) and
-`cursor`, which is the previous page's `next`. A cursor that isn't recognized gets the first page,
-and an unknown query parameter is ignored. An event whose start moves while you're paging may be
-listed twice, or not at all.
+Events are listed by start time, and requests oldest first. A list takes `limit` (1 to 200, or 50 if
+it's left out) and `cursor`, which is the previous page's `next`. A page of totals with thousands of
+late changes ends short of its limit, so go on until `next` is null. A cursor that isn't recognized
+gets the first page, and an unknown query parameter is ignored. An event whose start moves while
+you're paging may be listed twice, or not at all.
 
 A write that repeats its caller's `Idempotency-Key` header within a day isn't done again. It gets the
 first response, or 409 `already_done` if that had a token in it. Another request under the same key
@@ -71,21 +79,50 @@ A refusal is `{"error": CODE, "message": …}`, and changes nothing:
 |-|-|
 | 400 | The input is malformed, as with an unknown diet or times that are out of order |
 | 401, 403 | The token is missing or unknown, or `wrong_role` |
-| 404 | There's no such event or person, or the event is another host's |
-| 409 | `count_closed`, `diets_closed`, `cutoff_passed`, or `guaranteed` for a removal |
+| 404 | There's no such event, request or person, or it's hidden from this host |
+| 409 | `count_closed`, `diets_closed`, `cutoff_passed`, or `guaranteed` for a removal. For late requests, `not_late`, `does_not_fit`, `too_many_requests` or `not_pending` |
 | 422 | `meals_mismatch`, `cutoff_in_past`, `too_far_ahead` or `unknown_host` |
+
+## Late requests
+
+A request gives differences, and not new totals:
+
+    {"count_change": 2, "meal_changes": {"standard": 1, "halal": 1}, "reason": "Two cousins"}
+
+Each number is from -1,000,000 to 1,000,000, a diet that's left out is 0, and the reason has 1 to 200
+characters. It gets the first of these refusals that applies:
+- `meals_mismatch`, unless the meal changes add up to the count change.
+- `not_late`, unless it changes something that's closed.
+- `does_not_fit`, if it would take a diet below 0 or the count above 1,000,000. Pending requests
+  aren't counted.
+- `too_many_requests`, if the event has 100 for that part, of any status.
+
+Otherwise it's `pending` until it's `approved`, `declined` or `withdrawn`, even after the banquet
+starts. It's shown with its `id`, `event`, `part`, `status`, `asked_at`, `settled_at`, and the name
+of any coordinator that it was `settled_by`. `GET /requests?status=pending` is the coordinators' queue.
+
+Approval adds the differences to the guests or staff as they then stand. If they no longer fit, it
+gets `does_not_fit` and the request stays pending. The totals' `late_changes` has the `at`, `part`,
+`count_change` and `meal_changes` of each approved request, in order of approval.
 
 ## What's proved and what's tested
 
 Proved of every route and job, and also checked on each change before it's saved (src/state.stet):
 - The guarantee is the guest count at the first cutoff. It never changes afterward, and its event
   can't be removed.
-- The guest count doesn't change from the second cutoff on, nor any meal from the third.
+- From the second cutoff on, the guest count changes only when a pending request for that event is
+  approved. From the third, the same goes for every meal.
+- An approval moves its part by exactly what was asked, diet by diet, and leaves the other part alone.
+  It adds one entry to the end of the event's late changes, and nothing else adds or alters one.
+- A request starts pending, and is for something that's closed. Only an event's host asks for its
+  guests, and only coordinators for its staff.
+- A request is never erased or reworded, and once it's settled it never changes. Only coordinators
+  approve or decline one, and are recorded as having done so. Only the host who asked withdraws it.
 - A cutoff is never set in the past, and one that has passed is never moved or reopened.
-- An event is booked with no guests, and only its host changes them. Only coordinators change staff
-  plates, schedules and people, or book and remove events.
+- An event is booked with no guests, and they change only by its host's revision or approved request.
+  Only coordinators change staff plates, schedules and people, or book and remove events.
 - An event keeps its name and its host. A person keeps their role, and is never deleted.
-- No time is set after the year 9999.
+- No time in a schedule is set after the year 9999. A request's times are the machine's clock's.
 
 No change may skip those proofs. They say what's never saved, and not that a request is accepted.
 They have two limits. A host is whoever has that host's token, which the coordinator who issued it
@@ -96,13 +133,23 @@ Proved of the functions that the routes call:
   totals are those two added diet by diet, so they add up to guest seats plus staff plates.
 - The billable count is the greater of the guarantee and the current guest count.
 - An event refuses a revision that adds up only if it changes something that's closed.
+- An event refuses a late request exactly when it changes nothing that's closed or doesn't fit, and
+  an approval exactly when it doesn't fit. Making a request changes no event, except to save the
+  cutoffs that its own has passed.
 - Asking for an event is answered exactly when it exists and the caller is its host or a
-  coordinator. The same goes for its totals, and the kitchen or a coordinator.
+  coordinator. The same goes for its totals, and the kitchen or a coordinator, and for a request, and
+  the host who made it or a coordinator.
 - The answer is that event's as it's saved, in every field, including the stage and the times that
-  the kitchen cooks by. So is each entry in a list of events or totals, and the caller may see it.
+  the kitchen cooks by, and its late changes in order. So is each entry in a list of events or totals,
+  and the caller may see it.
+- The same goes for a request, alone or listed, in every field but `settled_by`. A listed one has the
+  status and the event that were asked for.
 - When the kitchen asks for one event or its totals, the answer or refusal is the same whoever hosts an
   event and however large its guarantee is. When a host asks, it's the same whether or not another
   host's event exists (src/privacy.stet).
+- When the kitchen asks for one event, its totals or one request, the answer or refusal is the same
+  whatever any request's reason is, and whoever made it. When a host asks, it's the same whether or
+  not a request that they didn't make is on record. They do see the staff plates that it added.
 - Passing a cutoff and revoking a token ask for the space that the store keeps for a full disk. That
   they get it was only tried by hand.
 
@@ -115,11 +162,13 @@ Only tested:
   coordinators list people.
 - That each route passes on the request's values, that a write which is allowed is accepted and
   answered with what it saved, and the JSON of each reply.
+- The limit of 100 requests, the order of a request's refusals, and the name in `settled_by`.
 - That a list leaves nothing out while its events stay put, and its order, range of dates and pages.
 - That lists, cursors and writes give away none of those secrets either.
 - That cutoffs show up on time in reads.
 - That a repeated `Idempotency-Key` isn't done again.
 - That acknowledged changes survive crashes, power failures and races.
+- That data from before late requests opens (src/upgrade.tests).
 
-src/model.tests compares the server with a model of the spec, over several events, every kind of
-caller and all six diets.
+src/model.tests compares the server with a model of the spec, over several events and their late
+requests, every kind of caller and all six diets.
