@@ -133,9 +133,9 @@ Proved of the functions that the routes call:
   totals are those two added diet by diet, so they add up to guest seats plus staff plates.
 - The billable count is the greater of the guarantee and the current guest count.
 - An event refuses a revision that adds up only if it changes something that's closed.
-- An event refuses a late request exactly when it changes nothing that's closed or doesn't fit, and
-  an approval exactly when it doesn't fit. Making a request changes no event, except to save the
-  cutoffs that its own has passed.
+- An event refuses a late request that adds up exactly when it changes nothing that's closed or
+  doesn't fit, and an approval exactly when it doesn't fit. Making a request changes no event, except
+  to save the cutoffs that its own has passed.
 - Asking for an event is answered exactly when it exists and the caller is its host or a
   coordinator. The same goes for its totals, and the kitchen or a coordinator, and for a request, and
   the host who made it or a coordinator.

@@ -270,11 +270,31 @@ test "of approvals that arrive together, each counts once, and only while it fit
   })
 }
 
+test "of an approval, a decline and a withdrawal that arrive together, just one counts" {
+  with_server(() => {
+    ann = add_person("ann", "host")
+    event = venue.book(ann)
+    move_clock(21 * day)
+    path = ask(ann.client, event, "guests", late(2))
+    replies = simulate(only: [], () => tasks.map_index(3, i => match i {
+      0 => coordinator().post("{path}/approve", "")
+      1 => coordinator("dan").post("{path}/decline", "")
+      else => ann.client.post("{path}/withdraw", "")
+    }))
+
+    saved = ann.client.get(path).body
+    expect replies.count(reply => reply.status() == 200) == 1
+    expect replies.all(reply => reply.body == saved or refusal(reply) == "409 not_pending")
+    expect ann.client.get(event).int_at("guests.count")
+      == if replies[0].status() == 200 { 2 } else { 0 }
+  })
+}
+
 test "a revision that races an approval doesn't undo it" {
   with_server(() => {
     ann = add_person("ann", "host")
     event = gala(ann)
-    wait(21 * day)
+    move_clock(21 * day)
     path = ask(ann.client, event, "guests", late(2))
     replies = simulate(only: [], () => tasks.map_index(2, i => {
       if i == 0 { return coordinator().post("{path}/approve", "") }
