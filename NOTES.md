@@ -1,11 +1,12 @@
 # Notes
 
 ## Open questions about the spec
-- **May a host see the staff plates that a late request added?** No host may learn of a request that
-  isn't theirs, but a host has always seen their event's staff plates, and here they still see the
-  true number. So one who sees it move after diets close can tell that a request was approved, and
-  for how many plates. They're shown nothing of the request itself. The alternative is to hide staff
-  plates from hosts.
+- **Should a postponement reopen a cutoff that has passed?** The ticket says that a banquet's cutoffs
+  move with it, but rules 2, 4 and 5 say that what has closed stays closed, and it doesn't lift them.
+  So the postponement is accepted, and moves the start and only the cutoffs that are still ahead. A
+  banquet that's put off after its count has closed keeps its guarantee, and its host needs a late
+  request to change the count. The alternatives are to refuse such a postponement, or to change those
+  rules and say what becomes of the guarantee.
 
 ## Rules that must always hold
 1. Everyone has exactly one meal: the meals across all diets add up to guest seats plus staff
@@ -28,22 +29,27 @@
     one by an earlier version keeps it until a coordinator changes its schedule.
 11. A request is never erased or reworded, and once it's settled it never changes. Only the host who
     asked withdraws it, and no host learns of a request that isn't theirs.
+12. A postponement that's accepted moves the start by exactly the days asked, and one that's refused
+    changes nothing.
+13. Only a coordinator postpones a banquet, and doing so changes no guests, no staff plates and no
+    other event.
 
 ## Other rules
 - Guests and staff each have their own list of diets, and each has to add up by itself.
 - A passed cutoff is saved, and from then on setting the machine's clock back doesn't reopen it.
   Until then it does, even if a revision was refused meanwhile. A request that's accepted saves the
   cutoffs that have passed along with it.
-- A revision or a request is judged by when its turn comes to be saved, and not by when it was sent.
-  Reads show only what's saved, so they may show the old stage for a moment after a cutoff, or for as
-  long as the disk takes no writes.
-- On a full disk, revisions, new schedules, and making or settling a request get 507. Cutoffs and
-  revoked tokens are still saved, while a small reserve lasts.
+- A revision, a request or a postponement is judged by when its turn comes to be saved, and not by
+  when it was sent. Reads show only what's saved, so they may show the old stage for a moment after a
+  cutoff, or for as long as the disk takes no writes.
+- On a full disk, revisions, new schedules, postponements, and making or settling a request get 507.
+  Cutoffs and revoked tokens are still saved, while a small reserve lasts.
 - An event whose host has sent no count by the first cutoff has a guarantee of 0.
 - Sending the guests or staff plates that are already there succeeds at any stage.
 - The revision or schedule that's saved last stands, and `If-Match` is ignored.
 - A cutoff that's still ahead may be moved to any time that's still ahead, and the host isn't told.
 - `starts_at` may be changed at any stage, as long as it isn't before `diets_close_at`.
+- A host sees their event's true staff plates, including any that a late request added.
 - Every coordinator manages every event, and all kitchen staff see every event's totals.
 - The kitchen sees the guest count as it changes, so a cook who looks at the first cutoff can work
   out the guarantee.
