@@ -1,10 +1,11 @@
 // One banquet, and what may happen to it at each stage. Nothing here reads the clock or the store.
 // Each change returns a new Event, so one that's refused has changed nothing.
+import time
 import server/store
 import ./difference { Difference, MealChanges }
 import ./meals { Count, Party }
 import ./promises { Change }
-import ./schedule { Schedule, Stage }
+import ./schedule { is_too_far_ahead, Schedule, Stage }
 
 // The stage is saved, and isn't just worked out from the time, so that setting the clock back can't
 // reopen a cutoff.
@@ -34,6 +35,7 @@ pub type Refusal =
   | diets_closed
   | not_late
   | does_not_fit
+  | too_far_ahead
 
 // A new event has nobody in it, until its host sends a count.
 pub fn book(name: Str, schedule: Schedule, now: Moment) -> Event {
@@ -214,6 +216,65 @@ pub fn Event.with_schedule(self, schedule: Schedule, now: Moment) -> Event {
 fn check_move(from: Moment, to: Moment, has_passed: Bool, now: Moment) {
   if has_passed and to != from { fail Refusal.cutoff_passed }
   if not has_passed and to <= now { fail Refusal.cutoff_in_past }
+}
+
+pub type DaysLater = Int where 1 <= it <= 365
+
+// This counts in microseconds, because a Moment's own arithmetic stops at the end of its range.
+pub spec fn is_days_after(later: Moment, earlier: Moment, days: Int) -> Bool {
+  later.micros() == earlier.micros() + days * 86_400_000_000
+}
+
+// Moves the start, and each cutoff that's still ahead. Moving one that has passed would reopen it.
+pub fn Event.postponed(self, days: DaysLater, now: Moment) -> Event {
+  claim if @schedule.starts_at.ms() + days * 86_400_000 > time.max_millis {
+    fails Refusal.too_far_ahead
+  } else {
+    succeeds
+  }
+
+  claim if succeeds {
+    (was, new) = (@schedule, result.schedule)
+    is_days_after(new.starts_at, was.starts_at, days)
+      and is_days_after(
+        new.guarantee_at,
+        was.guarantee_at,
+        if @is_guaranteed(now) { 0 } else { days },
+      )
+      and is_days_after(
+        new.count_closes_at,
+        was.count_closes_at,
+        if @is_count_closed(now) { 0 } else { days },
+      )
+      and is_days_after(
+        new.diets_close_at,
+        was.diets_close_at,
+        if @are_diets_closed(now) { 0 } else { days },
+      )
+  }
+
+  claim if succeeds { result == Event { ..@at(now), schedule: result.schedule } }
+
+  // Putting a banquet off neither frees its host from the guarantee, nor reopens what has closed.
+  claim if succeeds {
+    change = Change { before: self, after: result, now }
+    change.keeps_guarantee() and change.keeps_cutoffs()
+  }
+
+  delay = 24h * days
+  Schedule { guarantee_at, count_closes_at, diets_close_at, starts_at } = @schedule
+  if is_too_far_ahead(starts_at + delay) { fail Refusal.too_far_ahead }
+
+  current = @at(now)
+  passed = current.stage.cutoffs_passed
+  schedule = Schedule {
+    guarantee_at: if passed >= 1 { guarantee_at } else { guarantee_at + delay },
+    count_closes_at: if passed >= 2 { count_closes_at } else { count_closes_at + delay },
+    diets_close_at: if passed >= 3 { diets_close_at } else { diets_close_at + delay },
+    starts_at: starts_at + delay,
+  }
+
+  Event { ..current, schedule }
 }
 
 pub fn Event.billable_guests(self) -> Count {

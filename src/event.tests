@@ -94,3 +94,37 @@ test "a late request has to fit its own part" {
   expect gala().check_request(:staff, change(-1), hour(30)) fails :does_not_fit
   gala().check_request(:guests, change(-100), hour(20))
 }
+
+fn Event.hours(self) -> List<Int> {
+  Schedule { guarantee_at, count_closes_at, diets_close_at, starts_at } = @schedule
+  [guarantee_at, count_closes_at, diets_close_at, starts_at].map(it => (it - hour(0)) / 1h)
+}
+
+test "a postponement moves the start, and each cutoff until the moment that it passes" {
+  for (now, expected) in [
+    (hour(10) - 1ms, [58, 68, 78, 79]),
+    (hour(10), [10, 68, 78, 79]),
+    (hour(20) - 1ms, [10, 68, 78, 79]),
+    (hour(20), [10, 20, 78, 79]),
+    (hour(30) - 1ms, [10, 20, 78, 79]),
+    (hour(30), [10, 20, 30, 79]),
+    (hour(100), [10, 20, 30, 79]),
+  ] {
+    expect gala().postponed(2, now).hours() == expected
+
+    // It's the same if the clock has since been set back.
+    expect gala().at(now).postponed(2, hour(0)).hours() == expected
+  }
+}
+
+test "a postponement fixes a guarantee that was due, but hadn't been saved" {
+  expect gala().postponed(1, hour(10) - 1ms).guarantee is none
+  expect gala().postponed(1, hour(10)).with_guests(party(50), hour(11)).guarantee == 100
+}
+
+// An earlier version could save such an event.
+test "an event at the very end of time can't be postponed" {
+  last = (1 << 59) / 1h.micros()
+  event = book("Gala", cutoffs(last - 3, last - 2, last - 1), hour(0))
+  expect event.postponed(each(1, 365), hour(0)) fails :too_far_ahead
+}

@@ -1,7 +1,6 @@
 // The routes by which coordinators plan events, and hosts revise them.
 import error
 import json { Json }
-import time
 import server/http { Created, Reply, Request, Response, SignedIn }
 import server/jobs
 import server/private_rows { Private }
@@ -11,7 +10,7 @@ import ./event as banquet { Event, Refusal }
 import ./meals { Count, Meals, Party }
 import ./paging
 import ./role { Role }
-import ./schedule { Schedule, Stage }
+import ./schedule { is_too_far_ahead, Schedule, Stage }
 import ./state { database, event_in, Name, State }
 
 pub fn add_routes(edit router: http.Router<Text>) {
@@ -86,14 +85,13 @@ pub fn explain(refusal: Refusal) -> error.Error {
       "that would take a diet below 0, or the count above 1,000,000",
       code: "does_not_fit",
     )
+    :too_far_ahead =>
+      error.new(422, "an event has to start before the year 10000 in UTC", code: "too_far_ahead")
   }
 }
 
-// Replies give times in RFC 3339, which ends with the year 9999. The start is the latest of them.
 fn check_year(schedule: Schedule) {
-  if schedule.starts_at.ms() > time.max_millis {
-    fail error.new(422, "an event has to start before the year 10000 in UTC", code: "too_far_ahead")
-  }
+  if is_too_far_ahead(schedule.starts_at) { fail explain(:too_far_ahead) }
 }
 
 data NewEvent is Json { name: Name, host: Text, schedule: Schedule }

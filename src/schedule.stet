@@ -1,5 +1,6 @@
 // An event's three cutoffs, and the stages between them.
 import json { Json }
+import time
 
 pub table Stage | cutoffs_passed: Int {
   open          | 0
@@ -16,6 +17,9 @@ pub data Schedule is Json {
 }
   where guarantee_at < count_closes_at < diets_close_at <= starts_at,
     "must have guarantee_at < count_closes_at < diets_close_at <= starts_at"
+
+// Replies give times in RFC 3339, which ends with the year 9999. The start is the latest of them.
+pub fn is_too_far_ahead(starts_at: Moment) -> Bool { starts_at.ms() > time.max_millis }
 
 // A cutoff takes effect at its very moment.
 pub fn Schedule.stage_at(self, now: Moment) -> Stage {
