@@ -6,7 +6,7 @@ import server/jobs
 import server/private_rows { Private }
 import server/verbs { Verbs }
 import ./access
-import ./event as banquet { Event, Refusal }
+import ./event as banquet { DaysLater, Event, Refusal }
 import ./meals { Count, Meals, Party }
 import ./paging
 import ./role { Role }
@@ -20,6 +20,7 @@ pub fn add_routes(edit router: http.Router<Text>) {
   router.write("PUT /events/:id/guests", revise_guests)
   router.write("PUT /events/:id/staff", revise_staff)
   router.write("PUT /events/:id/schedule", reschedule)
+  router.write("POST /events/:id/postpone", postpone)
   router.write("DELETE /events/:id", remove)
   router.background(() => {
     jobs.when_due(database, state => state.events.times(it => it.next_cutoff), State.pass_cutoffs)
@@ -190,6 +191,15 @@ fn reschedule(caller: SignedIn<Text>, request: Request, id: Str, schedule: Sched
     viewer = access.writer_for(tx, :plan_event)
     check_year(schedule)
     revise(edit state, viewer, id, event => event.with_schedule(schedule, tx.now))
+  })
+}
+
+data Postponement is Json { days: DaysLater }
+
+fn postpone(caller: SignedIn<Text>, request: Request, id: Str, asked: Postponement) -> Response {
+  database.write(request, caller, (state, tx) => {
+    viewer = access.writer_for(tx, :plan_event)
+    revise(edit state, viewer, id, event => event.postponed(asked.days, tx.now))
   })
 }
 

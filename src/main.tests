@@ -15,6 +15,7 @@ fn set_up_customer(name: Str) -> Customer {
   _ = host.client.put("{event}/guests", "\{\"count\":6,\"meals\":{every_diet}}")
   _ = coordinator().put("{event}/staff", revision(1))
   _ = coordinator().put("{event}/schedule", cutoffs(1, 2, 3))
+  _ = venue.postpone(coordinator(), event, 1)
 
   // A second event has closed, and has late requests.
   closed = book(host, "{name}'s supper")
@@ -34,6 +35,7 @@ fn set_up_customer(name: Str) -> Customer {
       "/events/:id/staff",
       "/events/:id/staff/requests",
       "/events/:id/schedule",
+      "/events/:id/postpone",
       "/events/:id/totals",
       "/requests/:id/approve",
       "/requests/:id/decline",

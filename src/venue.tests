@@ -75,6 +75,10 @@ pub fn close_now(event: Str) {
   wait(5s)
 }
 
+pub fn postpone(client: TestClient, event: Str, days: Int) -> Reply {
+  client.post("{event}/postpone", json.object().put("days", days).finish())
+}
+
 // The body of a revision whose meals add up.
 pub fn revision(standard: Int, vegan: Int = 0) -> Text {
   meals = json.object().put("standard", standard).put("vegan", vegan)

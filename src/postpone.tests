@@ -1,0 +1,115 @@
+// Postponing a banquet. The owner's cases come first, and each goes on from the one before.
+import json
+import server/scenarios { Reply, TestClient, kill, start }
+import ./venue { add_person, coordinator, pages, postpone, refusal, revision, with_server }
+
+with scenarios
+
+// A schedule as it's shown, with cutoffs at 12:00 and a start at 18:00.
+fn dates(year: Int, guarantee: Str, count: Str, diets: Str, starts: Str) -> Text {
+  json.object()
+    .put("guarantee_at", "{year}-{guarantee}T12:00:00.000Z")
+    .put("count_closes_at", "{year}-{count}T12:00:00.000Z")
+    .put("diets_close_at", "{year}-{diets}T12:00:00.000Z")
+    .put("starts_at", "{year}-{starts}T18:00:00.000Z")
+    .finish()
+}
+
+fn book_on(host: venue.Member, name: Str, schedule: Str) -> Text {
+  "/events/{venue.try_booking(host.id, schedule, name).text_at("id")}"
+}
+
+data Gala { path: Text, supper: Text, ann: venue.Member, cora: TestClient, kit: TestClient }
+
+fn gala() -> Gala {
+  (ann, bob, cora) = (add_person("ann", "host"), add_person("bob", "host"), coordinator())
+  path = book_on(ann, "Gala", dates(2040, "05-01", "05-08", "05-12", "05-15"))
+  supper = book_on(bob, "Supper", dates(2040, "05-01", "05-08", "05-12", "05-20"))
+  _ = ann.client.put("{path}/guests", revision(90, 10))
+  _ = cora.put("{path}/staff", revision(8))
+  Gala { path, supper, ann, cora, kit: add_person("kit", "kitchen").client }
+}
+
+fn Gala.schedule(self) -> Text { @cora.get(@path).json_at("schedule") }
+
+// Case 1.
+fn Gala.put_off_two_weeks(self) {
+  later = dates(2040, "05-15", "05-22", "05-26", "05-29")
+  (expected, supper) = (@cora.get(@path).body.replace(@schedule(), later), @cora.get(@supper).body)
+  reply = postpone(@cora, @path, 14)
+  expect reply.status() == 200 and reply.json_at("schedule") == later
+  expect reply.body == expected and @ann.client.get(@path).body == expected
+  expect @cora.get(@supper).body == supper
+}
+
+// Case 2.
+fn Gala.check_totals_and_lists(self) {
+  sheet = @kit.get("{@path}/totals")
+  expect sheet.int_at("total_meals") == 108
+  expect sheet.text_at("diets_close_at") == "2040-05-26T12:00:00.000Z"
+  expect sheet.text_at("starts_at") == "2040-05-29T18:00:00.000Z"
+
+  expect pages(@kit, "totals", "from=2040-05-15T00:00:00Z&until=2040-05-16T00:00:00Z") == [[]]
+  expect pages(@kit, "totals", "from=2040-05-29T00:00:00Z&until=2040-05-30T00:00:00Z") == [["Gala"]]
+  expect pages(@cora, "events") == [["Supper", "Gala"]]
+}
+
+// Case 3.
+fn Gala.check_refusals(self) {
+  before = @cora.get(@path).body
+  for days in ["0", "-1", "366", "1.5", `"7"`, "null"] {
+    expect @cora.post("{@path}/postpone", "\{\"days\":{days}}").status() == 400
+  }
+
+  expect @cora.post("{@path}/postpone", `{}`).status() == 400
+  for client in [@ann.client, @kit] {
+    expect refusal(postpone(client, @path, 7)) == "403 wrong_role"
+  }
+
+  expect postpone(@cora, "/events/nothing", 7).status() == 404
+  expect @cora.get(@path).body == before
+}
+
+// Case 4.
+fn Gala.repeat_under_a_key(self) {
+  keyed = @cora.with_header("idempotency-key", "storm")
+  (first, second) = (postpone(keyed, @path, 1), postpone(keyed, @path, 1))
+  expect first.status() == 200 and second.status() == 200 and second.body == first.body
+  expect refusal(postpone(keyed, @path, 2)) == "409 key_reused"
+  expect @schedule() == dates(2040, "05-16", "05-23", "05-27", "05-30")
+
+  expect postpone(@cora, @path, 1).status() == 200
+  expect @schedule() == dates(2040, "05-17", "05-24", "05-28", "05-31")
+}
+
+// Case 5.
+fn Gala.put_off_a_year(self) {
+  expect postpone(@cora, @path, 365).status() == 200
+  kill()
+  start([])
+  expect @schedule() == dates(2041, "05-17", "05-24", "05-28", "05-31")
+}
+
+// Case 6.
+fn reach_the_last_day(host: venue.Member) {
+  booked = dates(9999, "12-01", "12-02", "12-03", "12-30")
+  path = book_on(host, "Finale", booked)
+  expect refusal(postpone(coordinator(), path, 2)) == "422 too_far_ahead"
+  expect coordinator().get(path).json_at("schedule") == booked
+
+  reply = postpone(coordinator(), path, 1)
+  expect reply.status() == 200
+  expect reply.json_at("schedule") == dates(9999, "12-02", "12-03", "12-04", "12-31")
+}
+
+test "the owner's cases for postponing a banquet" {
+  with_server(() => {
+    event = gala()
+    event.put_off_two_weeks()
+    event.check_totals_and_lists()
+    event.check_refusals()
+    event.repeat_under_a_key()
+    event.put_off_a_year()
+    reach_the_last_day(event.ann)
+  })
+}
