@@ -94,7 +94,7 @@ test "when a reduction races the first cutoff, everyone is told the same guarant
   })
 }
 
-test "when a postponement or a removal races the first cutoff, a guarantee that was seen stays" {
+test "when a new schedule or a removal races the first cutoff, a guarantee that was seen stays" {
   with_server(() => {
     ann = add_person("ann", "host")
     event = book(ann)
@@ -120,6 +120,35 @@ test "when a postponement or a removal races the first cutoff, a guarantee that 
       expect if is_removal { saved.status() == 404 } else { saved.text_at("stage") == "open" }
       expect not replies.any(reply => reply.contains(`"guarantee":100`))
     }
+  })
+}
+
+test "when a postponement races the first cutoff, the start moves and a guarantee that was seen stays" {
+  with_server(() => {
+    ann = add_person("ann", "host")
+    event = book(ann)
+    _ = ann.client.put("{event}/guests", revision(100))
+    move_clock(day_at(10) - Clock.now() - 5s)
+    wait(4s)
+
+    sent_after = each(900ms, 1100ms)
+    set_disk_fault(:slow(300ms))
+    replies = simulate(only: [], () => tasks.map_index(3, i => {
+      wait(if i == 0 { sent_after } else { 1050ms * i })
+      if i == 0 { venue.postpone(coordinator(), event, 5) } else { ann.client.get(event) }
+    }))
+
+    wait(5s)
+    saved = ann.client.get(event)
+    (first, guarantee) = if replies[0].text_at("stage") == "open" {
+      (15, "null")
+    } else {
+      (10, "100")
+    }
+
+    expect saved.json_at("schedule") == cutoffs(first, 25, 35, starts: 45)
+    expect saved.json_at("guarantee") == guarantee
+    expect replies.all(reply => ["null", guarantee].has(reply.json_at("guarantee")))
   })
 }
 

@@ -1,7 +1,10 @@
 // Postponing a banquet. The owner's cases come first, and each goes on from the one before.
 import json
-import server/scenarios { Reply, TestClient, kill, start }
-import ./venue { add_person, coordinator, pages, postpone, refusal, revision, with_server }
+import tasks
+import server/scenarios { day, set_disk_fault, wait, Reply, TestClient, kill, start }
+import ./venue {
+  add_person, book, coordinator, cutoffs, late, pages, postpone, refusal, revision, with_server,
+}
 
 with scenarios
 
@@ -111,5 +114,86 @@ test "the owner's cases for postponing a banquet" {
     event.repeat_under_a_key()
     event.put_off_a_year()
     reach_the_last_day(event.ann)
+  })
+}
+
+test "postponed cutoffs pass at their new times" {
+  with_server(() => {
+    ann = add_person("ann", "host")
+    event = book(ann)
+    _ = ann.client.put("{event}/guests", revision(100))
+    _ = postpone(coordinator(), event, 5)
+
+    wait(15 * day)
+    expect ann.client.put("{event}/guests", revision(80)).text_at("stage") == "open"
+    wait(day)
+    expect ann.client.get(event).int_at("guarantee") == 80
+  })
+}
+
+test "a late postponement keeps the guarantee and the requests, and reopens nothing" {
+  with_server(() => {
+    (ann, cora) = (add_person("ann", "host"), coordinator())
+    event = book(ann)
+    _ = ann.client.put("{event}/guests", revision(100))
+
+    wait(11 * day)
+    expect postpone(cora, event, 5).json_at("schedule") == cutoffs(10, 25, 35, starts: 45)
+    wait(10 * day)
+    expect ann.client.put("{event}/guests", revision(80)).int_at("billable_guests") == 100
+
+    wait(5 * day)
+    expect postpone(cora, event, 5).json_at("schedule") == cutoffs(10, 25, 40, starts: 50)
+    expect refusal(ann.client.put("{event}/guests", revision(70))) == "409 count_closed"
+    _ = cora.post("{venue.ask(ann.client, event, "guests", late(1))}/approve", "")
+    pending = venue.ask(ann.client, event, "guests", late(2))
+
+    // By now the banquet should have started.
+    wait(25 * day)
+    expect postpone(cora, event, 60).json_at("schedule") == cutoffs(10, 25, 40, starts: 110)
+    expect refusal(ann.client.put("{event}/guests", revision(80, 1))) == "409 diets_closed"
+    expect cora.post("{pending}/approve", "").status() == 200
+
+    sheet = cora.get("{event}/totals")
+    expect sheet.int_at("total_meals") == 83 and sheet.int_at("late_changes.size") == 2
+    expect ann.client.get(event).int_at("guarantee") == 100
+  })
+}
+
+test "a postponement may reach the last moment of the year 9999, but not the next" {
+  with_server(() => {
+    ann = add_person("ann", "host")
+    usual = dates(9999, "12-01", "12-02", "12-03", "12-30")
+    last = book_on(ann, "Last", usual.replace("30T18:00:00.000", "30T23:59:59.999999"))
+    next = book_on(ann, "Next", usual.replace("30T18", "31T00"))
+    moved = postpone(coordinator(), last, 1)
+    expect moved.text_at("schedule.starts_at") == "9999-12-31T23:59:59.999999Z"
+    expect refusal(postpone(coordinator(), next, 1)) == "422 too_far_ahead"
+  })
+}
+
+test "postponements that arrive together add up, and lose no revision" {
+  with_server(() => {
+    ann = add_person("ann", "host")
+    event = book(ann)
+    replies = simulate(only: [], () => tasks.map_index(3, i => match i {
+      0 => postpone(coordinator("cora"), event, 1)
+      1 => postpone(coordinator("dan"), event, 2)
+      else => ann.client.put("{event}/guests", revision(100))
+    }))
+
+    expect replies.all(reply => reply.status() == 200)
+    saved = ann.client.get(event)
+    expect saved.json_at("schedule") == cutoffs(13, 23, 33, starts: 43)
+    expect saved.int_at("guests.count") == 100
+  })
+}
+
+test "a postponement on a full disk moves nothing" {
+  with_server(() => {
+    event = book(add_person("ann", "host"))
+    set_disk_fault(:full)
+    expect postpone(coordinator(), event, 7).status() == 507
+    expect coordinator().get(event).json_at("schedule") == cutoffs(10, 20, 30)
   })
 }

@@ -2,7 +2,8 @@
 import tasks
 import server/scenarios { TestClient, as_user, day, power_loss, start, wait }
 import ./venue {
-  add_person, ask, book, booking, coordinator, cutoffs, late, refusal, revision, with_server,
+  add_person, ask, book, booking, coordinator, cutoffs, late, postpone, refusal, revision,
+  with_server,
 }
 
 with scenarios
@@ -168,5 +169,20 @@ test "whatever fails, an approval is saved whole or not at all, and its retry co
     retry = with_key(coordinator()).post("{path}/approve", "")
     expect retry.status() == 200 and retry.body == ann.client.get(path).body
     expect ann.client.get(event).int_at("guests.count") == 2
+  })
+}
+
+test "whatever fails, a postponement is saved whole or not at all, and its retry counts once" {
+  set_time_limit(5m)
+  with_server(() => {
+    event = book(add_person("ann", "host"))
+    first = simulate(() => postpone(with_key(coordinator()), event, 7))
+    wait(2m)
+
+    (saved, later) = (coordinator().get(event).json_at("schedule"), cutoffs(17, 27, 37, starts: 47))
+    expect saved == later or (saved == cutoffs(10, 20, 30) and first.end is not :status(200))
+
+    retry = postpone(with_key(coordinator()), event, 7)
+    expect retry.json_at("schedule") == later and retry.body == coordinator().get(event).body
   })
 }
