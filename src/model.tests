@@ -169,6 +169,19 @@ fn Banquet.reschedule(edit self, caller: Caller, days: [Int], today: Int) -> Lit
   "200"
 }
 
+// No run is long enough to reach the year 9999.
+fn Banquet.postpone(edit self, caller: Caller, days: Int, today: Int) -> Literal {
+  if days < 1 or days > 365 { return "400 bad_request" }
+  if caller.role != "coordinator" { return "403 wrong_role" }
+  if @is_removed { return "404 not_found" }
+  for cutoff in 0..3 {
+    if not @has_passed(cutoff, today) { @days[cutoff] += days }
+  }
+
+  @days[3] += days
+  "200"
+}
+
 fn Banquet.remove(edit self, caller: Caller, today: Int) -> Literal {
   if caller.role != "coordinator" { return "403 wrong_role" }
   if @is_removed { return "404 not_found" }
@@ -331,7 +344,7 @@ fn Venue.book(edit self, caller: Caller, host: Caller, days: [Int]) {
   @events.push(event)
 }
 
-type Write = guests(Meals) | staff(Meals) | reschedule(Move) | remove
+type Write = guests(Meals) | staff(Meals) | reschedule(Move) | postpone(days: Few) | remove
 
 fn Venue.write(edit self, caller: Caller, at: Int, write: Write) {
   (client, path, today) = (@client(caller), "/events/{@events[at].id}", @today)
@@ -349,6 +362,7 @@ fn Venue.write(edit self, caller: Caller, at: Int, write: Write) {
       days = move.after(event.days)
       (client.put("{path}/schedule", schedule_json(days)), event.reschedule(caller, days, today))
     }
+    :postpone(days) => (venue.postpone(client, path, days), event.postpone(caller, days, today))
     :remove => (client.delete(path), event.remove(caller, today))
   }
 
@@ -394,6 +408,7 @@ type Step =
   | guests(Few, Meals)
   | staff(Few, Meals)
   | reschedule(Few, Move)
+  | postpone(back: Few, days: Few)
   | remove(Few)
   | book(is_anns: Bool, move: Move)
   | any_write(Caller, Few, Write)
@@ -414,6 +429,7 @@ fn Venue.take_step(edit self, step: Step, planner: Caller) {
     :guests(back, meals) => @write(@events[@pick(back)].host, @pick(back), :guests(meals))
     :staff(back, meals) => @write(planner, @pick(back), :staff(meals))
     :reschedule(back, move) => @write(planner, @pick(back), :reschedule(move))
+    :postpone(back, days) => @write(planner, @pick(back), :postpone(days))
     :remove(back) => @write(planner, @pick(back), :remove)
     :book(is_anns, move) => @book(planner, if is_anns { :ann } else { :bo }, move.after(usual_days))
     :any_write(caller, back, write) => @write(caller, @pick(back), write)
