@@ -235,22 +235,13 @@ pub fn Event.postponed(self, days: DaysLater, now: Moment) -> Event {
 
   claim if succeeds {
     (was, new) = (@schedule, result.schedule)
+    guarantee_days = if @is_guaranteed(now) { 0 } else { days }
+    count_days = if @is_count_closed(now) { 0 } else { days }
+    diets_days = if @are_diets_closed(now) { 0 } else { days }
     is_days_after(new.starts_at, was.starts_at, days)
-      and is_days_after(
-        new.guarantee_at,
-        was.guarantee_at,
-        if @is_guaranteed(now) { 0 } else { days },
-      )
-      and is_days_after(
-        new.count_closes_at,
-        was.count_closes_at,
-        if @is_count_closed(now) { 0 } else { days },
-      )
-      and is_days_after(
-        new.diets_close_at,
-        was.diets_close_at,
-        if @are_diets_closed(now) { 0 } else { days },
-      )
+      and is_days_after(new.guarantee_at, was.guarantee_at, guarantee_days)
+      and is_days_after(new.count_closes_at, was.count_closes_at, count_days)
+      and is_days_after(new.diets_close_at, was.diets_close_at, diets_days)
   }
 
   claim if succeeds { result == Event { ..@at(now), schedule: result.schedule } }

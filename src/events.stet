@@ -4,9 +4,10 @@ import json { Json }
 import server/http { Created, Reply, Request, Response, SignedIn }
 import server/jobs
 import server/private_rows { Private }
+import server/saved_state { Tx }
 import server/verbs { Verbs }
 import ./access
-import ./event as banquet { DaysLater, Event, Refusal }
+import ./event as banquet { DaysLater, Event, is_days_after, Refusal }
 import ./meals { Count, Meals, Party }
 import ./paging
 import ./role { Role }
@@ -197,10 +198,23 @@ fn reschedule(caller: SignedIn<Text>, request: Request, id: Str, schedule: Sched
 data Postponement is Json { days: DaysLater }
 
 fn postpone(caller: SignedIn<Text>, request: Request, id: Str, asked: Postponement) -> Response {
-  database.write(request, caller, (state, tx) => {
-    viewer = access.writer_for(tx, :plan_event)
-    revise(edit state, viewer, id, event => event.postponed(asked.days, tx.now))
-  })
+  database.write(request, caller, (state, tx) => postpone_event(edit state, tx, id, asked.days))
+}
+
+fn postpone_event(edit state: State, tx: Tx, id: Str, days: DaysLater) -> Response {
+  claim if fails { identical(state, old state) }
+  claim if succeeds { tx.role == Role.coordinator.rank }
+  claim if succeeds { state.events.differs_only_at(old state.events, id) }
+  claim if succeeds {
+    (old state).events.row(id) is some(was)
+      and state.events.row(id) is some(row)
+      and is_days_after(event_in(row).schedule.starts_at, event_in(was).schedule.starts_at, days)
+      and event_in(row).guests == event_in(was).guests
+      and event_in(row).staff == event_in(was).staff
+  }
+
+  viewer = access.writer_for(tx, :plan_event)
+  revise(edit state, viewer, id, event => event.postponed(days, tx.now))
 }
 
 // This is for a booking that was a mistake or fell through. Once there's a guarantee, the host owes
