@@ -51,6 +51,7 @@ Once it's listening, this adds a host, books their event, and fills it in:
 | `PUT /events/:id/guests` | its host | Replaces the guests' `count` and `meals`. A diet that's left out is 0 |
 | `PUT /events/:id/staff` | coordinator | The same for staff plates |
 | `PUT /events/:id/schedule` | coordinator | Replaces the four times |
+| `POST /events/:id/postpone` | coordinator | Puts a banquet off by a number of `days` |
 | `DELETE /events/:id` | coordinator | Removes an event that has no guarantee yet |
 | `POST /events/:id/guests/requests` | its host | Asks for a late change to the guests |
 | `POST /events/:id/staff/requests` | coordinator | The same for staff plates |
@@ -82,6 +83,21 @@ A refusal is `{"error": CODE, "message": …}`, and changes nothing:
 | 404 | There's no such event, request or person, or it's hidden from this host |
 | 409 | `count_closed`, `diets_closed`, `cutoff_passed`, or `guaranteed` for a removal. For late requests, `not_late`, `does_not_fit`, `too_many_requests` or `not_pending` |
 | 422 | `meals_mismatch`, `cutoff_in_past`, `too_far_ahead` or `unknown_host` |
+
+## Postponing
+
+    call $CORA POST /events/$EVENT/postpone '{"days": 14}'
+
+This moves the start that many days later, along with each cutoff that's still ahead, and answers with
+the event. `days` is a whole number from 1 to 365. An event may be postponed again, from its times as
+they then stand, and at any stage, even after its start. A start that would fall after the year 9999
+gets `too_far_ahead`.
+
+**A cutoff that has passed stays where it is.** So the guarantee stands, and a count or diets that
+have closed still change only by a late request.
+
+A day is exactly 24 hours, so the time of day stays the same in UTC. No time zone is kept, so the
+local hour shifts across a change to or from summer time.
 
 ## Late requests
 
@@ -136,6 +152,10 @@ Proved of the functions that the routes call:
 - An event refuses a late request that adds up exactly when it changes nothing that's closed or
   doesn't fit, and an approval exactly when it doesn't fit. Making a request changes no event, except
   to save the cutoffs that its own has passed.
+- A postponement that's accepted was a coordinator's, and moves the saved start by exactly the days
+  asked. It changes no guests, no staff plates and no other event. One that's refused changes nothing.
+- An event refuses a postponement exactly when it would start after the year 9999. Otherwise each
+  cutoff that's still ahead moves by as much as the start, and the others stay.
 - Asking for an event is answered exactly when it exists and the caller is its host or a
   coordinator. The same goes for its totals, and the kitchen or a coordinator, and for a request, and
   the host who made it or a coordinator.
@@ -170,5 +190,5 @@ Only tested:
 - That acknowledged changes survive crashes, power failures and races.
 - That data from before late requests opens (src/upgrade.tests).
 
-src/model.tests compares the server with a model of the spec, over several events and their late
-requests, every kind of caller and all six diets.
+src/model.tests compares the server with a model of the spec, over several events, their late
+requests and postponements, every kind of caller and all six diets.

@@ -1,6 +1,6 @@
 // A short check of the built server, for what a simulation can't show: real sockets, files and
 // time. It takes the largest event that's allowed through its cutoffs, all the late requests that
-// it may have, and two kills.
+// it may have, the longest postponement and two kills.
 import exec
 import json { Json }
 import settings
@@ -12,7 +12,7 @@ const most = 1_000_000
 data Added is Json { id: Text, token: Text = "" }
 data Bill is Json { guarantee: Int?, billable_guests: Int }
 data LateChange is Json { count_change: Int }
-data Totals is Json { total_meals: Int, late_changes: List<LateChange> }
+data Totals is Json { starts_at: Moment, total_meals: Int, late_changes: List<LateChange> }
 data Listed is Json { requests: List<Added> }
 
 // Starts the server, and waits until it says that it's ready.
@@ -106,6 +106,7 @@ fn main() {
     }
   }
 
+  _ = coordinator.post_json<Added>("/events/{id}/postpone", `{"days":365}`)
   _ = exec.stop(server, :kill, 0s)
   server = start()
   totals = coordinator.get_json<Totals>("/events/{id}/totals")
@@ -114,5 +115,6 @@ fn main() {
     panic("the late changes are wrong")
   }
 
+  if totals.starts_at != guarantee_at + gap * 3 + 24h * 365 { panic("the start is wrong") }
   if exec.stop(server, :term, 10s) is not :exited(0) { panic("the server didn't stop cleanly") }
 }
