@@ -128,8 +128,9 @@ Proved of every route and job, and also checked on each change before it's saved
   can't be removed.
 - From the second cutoff on, the guest count changes only when a pending request for that event is
   approved. From the third, the same goes for every meal.
-- An approval moves its part by exactly what was asked, diet by diet, and leaves the other part alone.
-  It adds one entry to the end of the event's late changes, and nothing else adds or alters one.
+- An approval changes the guests or the staff plates by exactly what was asked, diet by diet, and
+  leaves the other alone. It adds one entry to the end of the event's late changes, and nothing else
+  adds or alters one.
 - A request starts pending, and is for something that's closed. Only an event's host asks for its
   guests, and only coordinators for its staff.
 - A request is never erased or reworded, and once it's settled it never changes. Only coordinators
@@ -138,53 +139,53 @@ Proved of every route and job, and also checked on each change before it's saved
 - An event is booked with no guests, and they change only by its host's revision or approved request.
   Only coordinators change staff plates, schedules and people, or book and remove events.
 - An event keeps its name and its host. A person keeps their role, and is never deleted.
-- No time in a schedule is set after the year 9999. A request's times are the machine's clock's.
+- No time in a schedule is set after the year 9999.
 
-No change may skip those proofs. They say what's never saved, and not that a request is accepted.
-They have two limits. A host is whoever has that host's token, which the coordinator who issued it
-has seen. And a clock that's set back reopens a cutoff that hadn't been saved yet.
+Those proofs say what's never saved, and not that a call is accepted. They have two limits:
+- A host is whoever has that host's token. A coordinator can issue one, and so can act as any host.
+- Time is the machine's clock. Setting it back reopens a cutoff that hadn't been saved yet. If it
+  jumps ahead, cutoffs pass early, and stay passed once it's put right.
 
 Proved of the functions that the routes call:
 - In every event, the guests' meals add up to their count and the staff's to theirs. The kitchen's
   totals are those two added diet by diet, so they add up to guest seats plus staff plates.
 - The billable count is the greater of the guarantee and the current guest count.
-- An event refuses a revision that adds up only if it changes something that's closed.
-- An event refuses a late request that adds up exactly when it changes nothing that's closed or
-  doesn't fit, and an approval exactly when it doesn't fit. Making a request changes no event, except
-  to save the cutoffs that its own has passed.
+- The cutoffs block a revision only if it changes something that's closed.
+- A late request that adds up, and is within the limit of 100, is allowed exactly when it changes
+  something that's closed and it fits. Approving a pending one is allowed exactly when it still fits.
+- Making a request changes no event, except to save the cutoffs that its own event has passed.
 - A postponement that's accepted was a coordinator's, and moves the saved start by exactly the days
   asked. It changes no guests, no staff plates and no other event. One that's refused changes nothing.
-- An event refuses a postponement exactly when it would start after the year 9999. Otherwise each
-  cutoff that's still ahead moves by as much as the start, and the others stay.
-- Asking for an event is answered exactly when it exists and the caller is its host or a
-  coordinator. The same goes for its totals, and the kitchen or a coordinator, and for a request, and
-  the host who made it or a coordinator.
-- The answer is that event's as it's saved, in every field, including the stage and the times that
-  the kitchen cooks by, and its late changes in order. So is each entry in a list of events or totals,
-  and the caller may see it.
-- The same goes for a request, alone or listed, in every field but `settled_by`. A listed one has the
-  status and the event that were asked for.
-- When the kitchen asks for one event or its totals, the answer or refusal is the same whoever hosts an
-  event and however large its guarantee is. When a host asks, it's the same whether or not another
-  host's event exists (src/privacy.stet).
-- When the kitchen asks for one event, its totals or one request, the answer or refusal is the same
-  whatever any request's reason is, and whoever made it. When a host asks, it's the same whether or
-  not a request that they didn't make is on record. They do see the staff plates that it added.
+- A postponement is allowed at any stage, unless the start would fall after the year 9999. In the new
+  schedule, each cutoff that's still ahead has moved as far as the start, and the others stay.
+- An event is shown to its host and coordinators, its totals to the kitchen and coordinators, and a
+  request to the host who made it and coordinators. Nobody else is shown them, alone or in a list.
+- What's shown, alone or in a list, matches what's saved in every field but a request's `settled_by`.
+  A listed request has the status and the event that were asked for.
+- Reading one event, its totals or one request gives away none of these, even by a refusal
+  (src/privacy.stet):
+  - To the kitchen, an event's host or guarantee, a request's reason, or who asked. But the kitchen
+    sees the event's name and guest count, so **a cook who looks at the first cutoff can work out the
+    guarantee.**
+  - To a host, that another host's event or anyone else's request exists. They do see the staff
+    plates that a coordinator's request added.
 - Passing a cutoff and revoking a token ask for the space that the store keeps for a full disk. That
   they get it was only tried by hand.
 
-Those proofs start from the signed-in caller, and end before the reply is written as JSON. They
-say nothing of a call that panics, or of how long a reply takes. All the proofs trust the server
-library's store, and the machine's clock.
+Those proofs are about each function, and not the whole route. Signing in, reading the input and
+writing the JSON are outside them, and they say nothing of a call that panics, or of how long a reply
+takes. All the proofs trust the server library's store.
 
 Only tested:
 - Which caller a token belongs to, that it ends when it's revoked or replaced, and that only
   coordinators list people.
-- That each route passes on the request's values, that a write which is allowed is accepted and
-  answered with what it saved, and the JSON of each reply.
+- That each route calls those functions with the values that were sent, and saves what they return,
+  such as a revision's meals or a postponement's new cutoffs.
+- That a write which is allowed is accepted and answered with what it saved, and the status and JSON
+  of each reply.
 - The limit of 100 requests, the order of a request's refusals, and the name in `settled_by`.
 - That a list leaves nothing out while its events stay put, and its order, range of dates and pages.
-- That lists, cursors and writes give away none of those secrets either.
+- That lists, cursors and writes give away none of the secrets above.
 - That cutoffs show up on time in reads.
 - That a repeated `Idempotency-Key` isn't done again.
 - That acknowledged changes survive crashes, power failures and races.
