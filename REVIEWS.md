@@ -43,3 +43,44 @@ Each of these was seen. None breaks a written rule, and most are deliberate, but
    server's folder would. After 20 revisions, a kill, and cutting off half of what was in `state.1`,
    the server started at the third revision, and logged only an incomplete line. A crash alone lost
    nothing, and after a clean stop the server refuses the same damage.
+
+## 2027-01-06, at e892e00 (where the review above didn't look)
+
+**No bug found.**
+
+Tried on the built server, with the disk's faults and the clock faked at its system calls:
+- A full disk, and a kill and a restart while it was full. Writes that didn't fit got 507, cutoffs and
+  revoked tokens were still saved, and writes resumed once there was room. A postponement whose sync
+  failed got 503, and counted once when it was retried under its key.
+- Full memory, at a limit of 64 MB, and one host using all 100,000 of a day's idempotency keys. That
+  host's flood didn't stop another's revisions or late requests.
+- Data saved by a build of ff66353, at every stage and with starts after the year 9999, opened by
+  041f2d9 and then by this build, after kills and clean stops. Going back works as README.md says.
+- A key's repeat a minute before and after its day ends, and a restart with the clock 45 days back.
+- Paging through 120 events with one start, and through 12,099 pending requests while approving them.
+  Cursors from another list, host or filter, and from a removed event. None skipped or gave away a row.
+- 160 racing requests, of which 100 were accepted, and two coordinators racing to approve those, of
+  which just the 10 that fitted were applied.
+- Times a microsecond apart, and 16 odd values of `COORDINATOR_TOKENS`, such as a coordinator named
+  with a host's id. The tokens that were searched for weren't in the data folder or the log.
+
+A real full file system and a real power failure weren't tried.
+
+### For the owner to decide
+The ticket for late requests (a0e67f5) already settled 2, 5 and 7 above as built, though that was
+before postponing had a route. These are new. Each was seen, and none breaks a written rule.
+
+9. **A request made with a stolen token outlasts it, unmarked,** as NOTES.md allows. Ann's token asked
+   for 400 more guests, and cora replaced it. dan's queue showed the request as before, and approving
+   it took Ann's bill from 100 to 500. Should such a request be marked, or declined?
+10. **A start can be moved into the past.** With diets closed and the banquet a day off, a schedule
+    whose `starts_at` was its `diets_close_at` got 200. Its 100 meals then left the kitchen's list
+    from now on. Should a new start that has gone by be refused?
+11. **An approval ignores its body.** Approving a request for 10 more guests, with a body that said 2,
+    got 200 and added all 10. Should a body be refused, in case someone means to approve just a part?
+12. **`GET /healthz` says `ok` on a full disk.** Ann's reduction from 100 guests to 5 got 507, and the
+    cutoff then fixed her guarantee at 100, which no late request lowers. Should the health check
+    warn the venue that writes are failing?
+13. **Copying a busy server's folder isn't a safe backup.** One of 12 such copies was refused as
+    damaged, and the others opened with at least as many events as had been booked. README.md advises
+    a backup without saying how. Should it say to stop the server first?
