@@ -1,0 +1,70 @@
+// The owner's cases for slips that have to be refused. Each goes on from the one before.
+import server/scenarios { TestClient, anonymous, day, wait }
+import ./venue { add_person, ask, book, coordinator, late, revision, with_server }
+
+with scenarios
+
+// `gala`, `lunch` and `supper` are the events' paths.
+data Hall {
+  gala: Text,
+  lunch: Text,
+  supper: Text,
+  ann: venue.Member,
+  bob: venue.Member,
+  cora: TestClient,
+  kit: TestClient,
+}
+
+// It's day 35. Ann's gala starts tomorrow and her lunch has started. Bob's supper is still open.
+fn hall() -> Hall {
+  (ann, bob, kit) =
+    (add_person("ann", "host"), add_person("bob", "host"), add_person("kit", "kitchen"))
+  (gala, lunch) = (book(ann, "Gala", starts: 36), book(ann, "Lunch", starts: 34))
+  for event in [gala, lunch] { _ = ann.client.put("{event}/guests", revision(100)) }
+  supper = venue.try_booking(bob.id, venue.cutoffs(50, 60, 70, starts: 80), "Supper").text_at("id")
+  wait(35 * day)
+  Hall { gala, lunch, supper: "/events/{supper}", ann, bob, cora: coordinator(), kit: kit.client }
+}
+
+fn Hall.billable(self, event: Str) -> Int { @cora.get(event).int_at("billable_guests") }
+
+fn Hall.is_pending(self, request: Str) -> Bool { @cora.get(request).text_at("status") == "pending" }
+
+// Case 1.
+fn Hall.approve_only_in_full(self) {
+  request = ask(@ann.client, @gala, "guests", late(10))
+  keyed = @cora.with_header("idempotency-key", "ten more")
+  for body in [`{"count_change": 2}`, "junk"] {
+    expect keyed.post("{request}/approve", body).status() == 400
+    expect @is_pending(request) and @billable(@gala) == 100
+  }
+
+  expect keyed.post("{request}/approve", "").status() == 200
+  expect @billable(@gala) == 110
+}
+
+// Case 2.
+fn Hall.send_unwanted_bodies(self) {
+  request = ask(@ann.client, @gala, "guests", late(1))
+  expect @cora.post("{request}/decline", `{"reason": "No room"}`).status() == 400
+  expect @ann.client.post("{request}/withdraw", `{"reason": "No room"}`).status() == 400
+  expect @is_pending(request)
+  expect @cora.post("{request}/decline", `{}`).status() == 200
+
+  (dry_run, token) = (`{"dry_run": true}`, "/people/{@bob.id}/token")
+  expect @cora.call("DELETE", @supper, dry_run).status() == 400
+  expect @cora.post(token, dry_run).status() == 400
+  expect @cora.call("DELETE", token, dry_run).status() == 400
+  expect @bob.client.get(@supper).text_at("name") == "Supper"
+
+  expect anonymous().post("{request}/approve", dry_run).status() == 401
+  expect @kit.post("{request}/approve", dry_run).status() == 400
+}
+
+test "the owner's cases for slips" {
+  with_server(() => {
+    scene = hall()
+    scene.approve_only_in_full()
+    scene.send_unwanted_bodies()
+  })
+}
