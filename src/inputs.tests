@@ -1,0 +1,109 @@
+// What a route doesn't take is refused. These tests ask the server for its routes, so they cover
+// one that's added later.
+import json
+import server/scenarios { Call, TestClient, anonymous, served_routes, stored_rows }
+import ./venue { add_person, ask, book, coordinator, cutoffs, late, revision, with_server }
+
+with scenarios
+
+// A host, and the paths of their open event, their closed one and a pending request.
+data Props { host: venue.Member, open: Text, closed: Text, request: Text }
+
+fn props() -> Props {
+  host = add_person("ann", "host")
+  (open, closed) = (book(host), book(host))
+  venue.close_now(closed)
+  Props { host, open, closed, request: ask(host.client, closed, "guests", late(1)) }
+}
+
+// A call that the route accepts.
+fn Props.good_call(self, method: Str, pattern: Str) -> Call {
+  (host, cora) = (@host.client, coordinator())
+  (client, body) = match "{method} {pattern}" {
+    "POST /people" => (cora, copy `{"name":"Bo","role":"host"}`)
+    "POST /events" => (cora, venue.booking(@host.id, cutoffs(10, 20, 30)))
+    "PUT /events/:id/guests" => (host, revision(5))
+    "PUT /events/:id/staff" => (cora, revision(5))
+    "PUT /events/:id/schedule" => (cora, cutoffs(11, 21, 31))
+    "POST /events/:id/postpone" => (cora, copy `{"days":7}`)
+    "POST /events/:id/guests/requests" => (host, late(1))
+    "POST /events/:id/staff/requests" => (cora, late(1))
+    "POST /requests/:id/withdraw" => (host, copy "")
+    else => (cora, copy "")
+  }
+
+  path = pattern
+    .replace("/people/:id", "/people/{@host.id}")
+    .replace("/events/:id", if pattern.ends_with("/requests") { @closed } else { @open })
+    .replace("/requests/:id", @request)
+  client.new_request(method, path, body)
+}
+
+fn writes() -> List<(Text, Text)> { served_routes().filter(((method, _)) => method != "GET") }
+
+// The same call with one more member in its body.
+fn with_member(call: Call, name: Str, value: Str) -> Call {
+  rest = if call.body.is_empty() { copy "}" } else { ",{call.body[1..]}" }
+  Call { ..call, body: "\{{json.quote(name)}:{value}{rest}" }
+}
+
+// Each gets 400, and nothing is saved.
+fn check_refused(calls: [Call]) {
+  before = stored_rows()
+  for call in calls { expect call.send().status() == 400 }
+  expect stored_rows() == before
+}
+
+// A call with a slip in it is refused after a 401, but ahead of a 403 or a 404.
+fn check_order(bad: Call, pattern: Str) {
+  stranger = anonymous().with_header("authorization", "Bearer 0123456789abcdef0123456789abcdef")
+  for client in [anonymous(), stranger] { expect sent_by(client, bad).send().status() == 401 }
+
+  (kit, bo) = (add_person("kit", "kitchen").client, add_person("bo", "host").client)
+  for_nothing = Call { ..bad, path: pattern.replace(":id", "nothing") }
+  check_refused([sent_by(kit, bad), sent_by(bo, bad), for_nothing])
+}
+
+fn sent_by(client: TestClient, call: Call) -> Call {
+  client.new_request(call.method, call.path, call.body)
+}
+
+fn with_key(call: Call, key: Str) -> Call {
+  Call { ..call, headers: call.headers + [(copy "idempotency-key", copy key)] }
+}
+
+test "every write refuses a body that it doesn't take, and keeps its key for the next try" {
+  with_server(() => {
+    expect writes().size >= 14
+    for (method, pattern) in writes() {
+      good = with_key(props().good_call(method, pattern), "{method} {pattern}")
+      others = ["junk", "null", "[]", "0", `""`, " ", "\{", `{}{}`, "dry_run=true", "\0"]
+      check_refused(others.map(body => Call { ..good, body }))
+
+      bad = with_member(good, "dry_run", "true")
+      check_refused([bad, with_member(good, "", "null")])
+      check_order(bad, pattern)
+      expect good.send().status() < 300
+    }
+  })
+}
+
+test "no write ignores any part of its body" (name: Text, value: json.Sample, junk: Text) {
+  set_time_limit(5m)
+  with_server(() => {
+    scene = props()
+    calls = writes().map(((method, pattern)) => scene.good_call(method, pattern))
+    check_refused(calls.map(call => with_member(call, name, json.encode_deep(value.tree()))))
+    check_refused(calls.map(call => Call { ..call, body: "{call.body}{junk}!" }))
+  })
+}
+
+test "a write that takes no body accepts an empty object" {
+  with_server(() => {
+    body = each(`{}`, "\{ }\n")
+    for (method, pattern) in writes() {
+      good = props().good_call(method, pattern)
+      if good.body.is_empty() { expect Call { ..good, body }.send().status() < 300 }
+    }
+  })
+}
