@@ -33,6 +33,7 @@
     changes nothing.
 13. Only a coordinator postpones a banquet, and doing so changes no guests, no staff plates and no
     other event.
+14. A write's body that the route doesn't take is refused, and the refusal changes nothing.
 
 ## Other rules
 - Guests and staff each have their own list of diets, and each has to add up by itself.
@@ -54,6 +55,8 @@
 - The kitchen sees the guest count as it changes, so a cook who looks at the first cutoff can work
   out the guarantee.
 - A name has 1 to 200 characters. An event has up to 1,000,000 guests, and as many staff plates.
+- A write that takes no body accepts `{}` with any spacing, but not a body that's only spaces. A body
+  of over 16 KiB gets 413 from every write.
 - A request has to have `count_change` and `meal_changes`, even if they're `0` and `{}`.
 - Nobody can withdraw a request for staff plates, so a coordinator declines it instead.
 - A pending request outlasts its asker's token, and can still be approved.

@@ -62,6 +62,9 @@ Once it's listening, this adds a host, books their event, and fills it in:
 | `GET /totals` | kitchen, coordinator | The same for each event that starts at or after `from` and before `until`, both optional |
 | `GET /healthz` | anyone | Says whether the server is ready |
 
+Approving, declining, withdrawing, removing an event, and replacing or revoking a token take no body,
+and answer 400 to any but an empty one or `{}`. There's no partial approval.
+
 Times are RFC 3339, and are shown in UTC, where an event has to start before the year 10000.
 
 Events are listed by start time, and requests oldest first. A list takes `limit` (1 to 200, or 50 if
@@ -186,6 +189,7 @@ Only tested:
 - The limit of 100 requests, the order of a request's refusals, and the name in `settled_by`.
 - That a list leaves nothing out while its events stay put, and its order, range of dates and pages.
 - That lists, cursors and writes give away none of the secrets above.
+- That every write refuses a body that it doesn't take, and saves nothing (src/inputs.tests).
 - That cutoffs show up on time in reads.
 - That a repeated `Idempotency-Key` isn't done again.
 - That acknowledged changes survive crashes, power failures and races.

@@ -10,6 +10,7 @@ import server/private_rows
 import server/saved_state
 import ./access
 import ./events
+import ./inputs
 import ./kitchen
 import ./people
 import ./privacy
@@ -57,6 +58,7 @@ pub fn main() {
         http.coded_errors,
         add_routes,
         store: database.upkeep(),
+        order: inputs.Strict { max_body: http_config.max_body },
       )
     })
   }
