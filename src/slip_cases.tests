@@ -1,6 +1,9 @@
 // The owner's cases for slips that have to be refused. Each goes on from the one before.
 import server/scenarios { TestClient, anonymous, day, wait }
-import ./venue { add_person, ask, book, coordinator, late, revision, with_server }
+import ./venue {
+  add_person, ask, book, coordinator, cutoffs, day_at, late, postpone, refusal, revision,
+  with_server,
+}
 
 with scenarios
 
@@ -21,7 +24,7 @@ fn hall() -> Hall {
     (add_person("ann", "host"), add_person("bob", "host"), add_person("kit", "kitchen"))
   (gala, lunch) = (book(ann, "Gala", starts: 36), book(ann, "Lunch", starts: 34))
   for event in [gala, lunch] { _ = ann.client.put("{event}/guests", revision(100)) }
-  supper = venue.try_booking(bob.id, venue.cutoffs(50, 60, 70, starts: 80), "Supper").text_at("id")
+  supper = venue.try_booking(bob.id, cutoffs(50, 60, 70, starts: 80), "Supper").text_at("id")
   wait(35 * day)
   Hall { gala, lunch, supper: "/events/{supper}", ann, bob, cora: coordinator(), kit: kit.client }
 }
@@ -61,10 +64,44 @@ fn Hall.send_unwanted_bodies(self) {
   expect @kit.post("{request}/approve", dry_run).status() == 400
 }
 
+// The names and the meals of the banquets that the kitchen has coming.
+fn Hall.coming(self) -> List<(Text, Int)> {
+  reply = @kit.get("/totals?from={Clock.now()}")
+  List.filled_by(reply.int_at("totals.size"), i => {
+    (reply.text_at("totals.{i}.name"), reply.int_at("totals.{i}.total_meals"))
+  })
+}
+
+// The cutoffs of Ann's events, with this start.
+fn starting(at: Moment) -> Text { cutoffs(10, 20, 30).replace("{day_at(40)}", "{at}") }
+
+// Case 4.
+fn Hall.leave_the_lunch_served(self) {
+  expect refusal(postpone(@cora, @lunch, 14)) == "409 already_started"
+  expect @coming() == [("Gala", 110), ("Supper", 0)]
+  expect refusal(postpone(@ann.client, @lunch, 14)) == "403 wrong_role"
+  expect @cora.put("{@lunch}/schedule", starting(day_at(34))).status() == 200
+
+  walk_in = ask(@ann.client, @lunch, "guests", late(1))
+  expect @cora.post("{walk_in}/approve", "").status() == 200
+}
+
+// Case 5.
+fn Hall.hold_the_lunch_later(self) {
+  next_week = Clock.now() + 7 * day
+  expect @cora.put("{@lunch}/schedule", starting(next_week)).status() == 200
+
+  reply = postpone(@cora, @lunch, 1)
+  expect reply.status() == 200 and reply.json_at("schedule") == starting(next_week + day)
+  expect reply.text_at("stage") == "diets_closed" and reply.int_at("guarantee") == 100
+}
+
 test "the owner's cases for slips" {
   with_server(() => {
     scene = hall()
     scene.approve_only_in_full()
     scene.send_unwanted_bodies()
+    scene.leave_the_lunch_served()
+    scene.hold_the_lunch_later()
   })
 }
