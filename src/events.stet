@@ -213,6 +213,11 @@ fn postpone_event(edit state: State, tx: Tx, id: Str, days: DaysLater) -> Respon
       and event_in(row).staff == event_in(was).staff
   }
 
+  // Meals that have been served never come back into the kitchen's list.
+  claim if succeeds {
+    (old state).events.row(id) is some(was) and tx.now < event_in(was).schedule.starts_at
+  }
+
   viewer = access.writer_for(tx, :plan_event)
   revise(edit state, viewer, id, event => event.postponed(days, tx.now))
 }

@@ -174,6 +174,7 @@ fn Banquet.postpone(edit self, caller: Caller, days: Int, today: Int) -> Literal
   if days < 1 or days > 365 { return "400 bad_request" }
   if caller.role != "coordinator" { return "403 wrong_role" }
   if @is_removed { return "404 not_found" }
+  if @days[3] < today { return "409 already_started" }
   for cutoff in 0..3 {
     if not @has_passed(cutoff, today) { @days[cutoff] += days }
   }
@@ -493,5 +494,13 @@ test "the server agrees with the model once requests are pending" (steps: List<S
     :late_staff(1, :one(5, 2)),
   ]
 
+  compare(opening + steps)
+}
+
+// Ann's banquet was yesterday, and Bo's is about to start. A coordinator tries to postpone both.
+test "the server agrees with the model once a banquet has started" (steps: List<Step>)
+    with scenarios {
+  set_time_limit(5m)
+  opening: List<Step> = [:days_pass(3), :days_pass(2), :postpone(1, 3), :postpone(0, 1)]
   compare(opening + steps)
 }
