@@ -191,12 +191,13 @@ fn Banquet.remove(edit self, caller: Caller, today: Int) -> Literal {
   "204"
 }
 
-// No run is long enough to reach the limits on a count or on the number of requests.
+// `made` is how many requests the part has. No run is long enough to reach the limit on a count.
 fn Banquet.asking_outcome(
   self,
   caller: Caller,
   part: Str,
   change: Revision,
+  made: Int,
   today: Int,
 ) -> Literal {
   is_guests = part == "guests"
@@ -208,6 +209,7 @@ fn Banquet.asking_outcome(
   changes_closed_meal = @has_passed(2, today) and change.plates.any(it => it != 0)
   if not changes_closed_count and not changes_closed_meal { return "409 not_late" }
   if (if is_guests { @guests } else { @staff }).plus(change) is none { return "409 does_not_fit" }
+  if made >= 100 { return "409 too_many_requests" }
   "201"
 }
 
@@ -378,7 +380,8 @@ fn Venue.ask(edit self, caller: Caller, at: Int, part: Str, late: Late) {
     .object("meal_changes", meals_json(change.plates))
     .put("reason", reason)
   reply = @client(caller).post("/events/{@events[at].id}/{part}/requests", body.finish())
-  expect outcome(reply) == @events[at].asking_outcome(caller, part, change, @today)
+  made = @requests.count(it => it.event == at and it.part == part)
+  expect outcome(reply) == @events[at].asking_outcome(caller, part, change, made, @today)
   if reply.status() != 201 { return }
 
   (id, asked_at) = (reply.text_at("id"), reply.text_at("asked_at"))
