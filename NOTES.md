@@ -1,12 +1,7 @@
 # Notes
 
 ## Open questions about the spec
-- **Should a postponement reopen a cutoff that has passed?** The ticket says that a banquet's cutoffs
-  move with it, but rules 2, 4 and 5 say that what has closed stays closed, and it doesn't lift them.
-  So the postponement is accepted, and moves the start and only the cutoffs that are still ahead. A
-  banquet that's put off after its count has closed keeps its guarantee, and its host needs a late
-  request to change the count. The alternatives are to refuse such a postponement, or to change those
-  rules and say what becomes of the guarantee.
+None.
 
 ## Rules that must always hold
 1. Everyone has exactly one meal: the meals across all diets add up to guest seats plus staff
@@ -34,6 +29,7 @@
 13. Only a coordinator postpones a banquet, and doing so changes no guests, no staff plates and no
     other event.
 14. A write's body that the route doesn't take is refused, and the refusal changes nothing.
+15. A banquet that has started is never postponed.
 
 ## Other rules
 - Guests and staff each have their own list of diets, and each has to add up by itself.
@@ -50,6 +46,8 @@
 - The revision or schedule that's saved last stands, and `If-Match` is ignored.
 - A cutoff that's still ahead may be moved to any time that's still ahead, and the host isn't told.
 - `starts_at` may be changed at any stage, as long as it isn't before `diets_close_at`.
+- Whether a start has gone by is judged by the clock alone. Unlike a passed cutoff it isn't saved, so
+  setting the clock back before a start lets that banquet be postponed again.
 - A host sees their event's true staff plates, including any that a late request added.
 - Every coordinator manages every event, and all kitchen staff see every event's totals.
 - The kitchen sees the guest count as it changes, so a cook who looks at the first cutoff can work

@@ -12,7 +12,7 @@ venue keeps meal totals and the guaranteed minimum straight.
 
 What's closed changes only by a late request that a coordinator approves. Coordinators may also move
 a cutoff that's still ahead. The diets are `standard`, `vegetarian`, `vegan`, `gluten_free`, `halal`
-and `kosher`. NOTES.md has the finer rules, and the question that the spec leaves open.
+and `kosher`. NOTES.md has the finer rules.
 
 ## Running it
 
@@ -84,7 +84,7 @@ A refusal is `{"error": CODE, "message": …}`, and changes nothing:
 | 400 | The input is malformed, as with an unknown diet or times that are out of order |
 | 401, 403 | The token is missing or unknown, or `wrong_role` |
 | 404 | There's no such event, request or person, or it's hidden from this host |
-| 409 | `count_closed`, `diets_closed`, `cutoff_passed`, or `guaranteed` for a removal. For late requests, `not_late`, `does_not_fit`, `too_many_requests` or `not_pending` |
+| 409 | `count_closed`, `diets_closed`, `cutoff_passed`, `already_started` for a postponement, or `guaranteed` for a removal. For late requests, `not_late`, `does_not_fit`, `too_many_requests` or `not_pending` |
 | 422 | `meals_mismatch`, `cutoff_in_past`, `too_far_ahead` or `unknown_host` |
 
 ## Postponing
@@ -93,8 +93,10 @@ A refusal is `{"error": CODE, "message": …}`, and changes nothing:
 
 This moves the start that many days later, along with each cutoff that's still ahead, and answers with
 the event. `days` is a whole number from 1 to 365. An event may be postponed again, from its times as
-they then stand, and at any stage, even after its start. A start that would fall after the year 9999
-gets `too_far_ahead`.
+they then stand, and at any stage. A start that would fall after the year 9999 gets `too_far_ahead`.
+
+From the moment of its start, postponing a banquet gets `already_started`. One that was called off on
+the night can be given a future start by a new schedule, and may then be postponed again.
 
 **A cutoff that has passed stays where it is.** So the guarantee stands, and a count or diets that
 have closed still change only by a late request.
@@ -157,10 +159,12 @@ Proved of the functions that the routes call:
 - A late request that adds up, and is within the limit of 100, is allowed exactly when it changes
   something that's closed and it fits. Approving a pending one is allowed exactly when it still fits.
 - Making a request changes no event, except to save the cutoffs that its own event has passed.
-- A postponement that's accepted was a coordinator's, and moves the saved start by exactly the days
-  asked. It changes no guests, no staff plates and no other event. One that's refused changes nothing.
-- A postponement is allowed at any stage, unless the start would fall after the year 9999. In the new
-  schedule, each cutoff that's still ahead has moved as far as the start, and the others stay.
+- A postponement that's accepted was a coordinator's, came before the saved start, and moves that by
+  exactly the days asked. It changes no guests, no staff plates and no other event. One that's refused
+  changes nothing.
+- A postponement is allowed at any stage, unless the banquet has started or its start would fall after
+  the year 9999. In the new schedule, each cutoff that's still ahead has moved as far as the start, and
+  the others stay.
 - An event is shown to its host and coordinators, its totals to the kitchen and coordinators, and a
   request to the host who made it and coordinators. Nobody else is shown them, alone or in a list.
 - What's shown, alone or in a list, matches what's saved in every field but a request's `settled_by`.

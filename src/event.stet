@@ -36,6 +36,7 @@ pub type Refusal =
   | not_late
   | does_not_fit
   | too_far_ahead
+  | already_started
 
 // A new event has nobody in it, until its host sends a count.
 pub fn book(name: Str, schedule: Schedule, now: Moment) -> Event {
@@ -227,7 +228,9 @@ pub spec fn is_days_after(later: Moment, earlier: Moment, days: Int) -> Bool {
 
 // Moves the start, and each cutoff that's still ahead. Moving one that has passed would reopen it.
 pub fn Event.postponed(self, days: DaysLater, now: Moment) -> Event {
-  claim if @schedule.starts_at.ms() + days * 86_400_000 > time.max_millis {
+  claim if now >= @schedule.starts_at {
+    fails Refusal.already_started
+  } else if @schedule.starts_at.ms() + days * 86_400_000 > time.max_millis {
     fails Refusal.too_far_ahead
   } else {
     succeeds
@@ -254,6 +257,7 @@ pub fn Event.postponed(self, days: DaysLater, now: Moment) -> Event {
 
   delay = 24h * days
   Schedule { guarantee_at, count_closes_at, diets_close_at, starts_at } = @schedule
+  if now >= starts_at { fail Refusal.already_started }
   if is_too_far_ahead(starts_at + delay) { fail Refusal.too_far_ahead }
 
   current = @at(now)

@@ -108,13 +108,17 @@ test "a postponement moves the start, and each cutoff until the moment that it p
     (hour(20), [10, 20, 78, 79]),
     (hour(30) - 1ms, [10, 20, 78, 79]),
     (hour(30), [10, 20, 30, 79]),
-    (hour(100), [10, 20, 30, 79]),
+    (hour(31) - 1us, [10, 20, 30, 79]),
   ] {
     expect gala().postponed(2, now).hours() == expected
 
     // It's the same if the clock has since been set back.
     expect gala().at(now).postponed(2, hour(0)).hours() == expected
   }
+}
+
+test "a banquet can't be postponed from the moment of its start" {
+  expect gala().postponed(each(1, 365), each(hour(31), hour(100))) fails :already_started
 }
 
 test "a postponement fixes a guarantee that was due, but hadn't been saved" {

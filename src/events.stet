@@ -89,6 +89,8 @@ pub fn explain(refusal: Refusal) -> error.Error {
     )
     :too_far_ahead =>
       error.new(422, "an event has to start before the year 10000 in UTC", code: "too_far_ahead")
+    :already_started =>
+      error.conflict("a banquet that has started can't be postponed", code: "already_started")
   }
 }
 

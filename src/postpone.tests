@@ -1,7 +1,7 @@
 // Postponing a banquet. The owner's cases come first, and each goes on from the one before.
 import json
 import tasks
-import server/scenarios { day, set_disk_fault, wait, Reply, TestClient, kill, start }
+import server/scenarios { anonymous, day, set_disk_fault, wait, Reply, TestClient, kill, start }
 import ./venue {
   add_person, book, coordinator, cutoffs, late, pages, postpone, refusal, revision, with_server,
 }
@@ -148,8 +148,8 @@ test "a late postponement keeps the guarantee and the requests, and reopens noth
     _ = cora.post("{venue.ask(ann.client, event, "guests", late(1))}/approve", "")
     pending = venue.ask(ann.client, event, "guests", late(2))
 
-    // By now the banquet should have started.
-    wait(25 * day)
+    // By now the banquet is about to start.
+    wait(24 * day)
     expect postpone(cora, event, 60).json_at("schedule") == cutoffs(10, 25, 40, starts: 110)
     expect refusal(ann.client.put("{event}/guests", revision(80, 1))) == "409 diets_closed"
     expect cora.post("{pending}/approve", "").status() == 200
@@ -157,6 +157,21 @@ test "a late postponement keeps the guarantee and the requests, and reopens noth
     sheet = cora.get("{event}/totals")
     expect sheet.int_at("total_meals") == 83 and sheet.int_at("late_changes.size") == 2
     expect ann.client.get(event).int_at("guarantee") == 100
+  })
+}
+
+test "a banquet that has started is refused after the usual checks, and without using up the key" {
+  with_server(() => {
+    event = book(add_person("ann", "host"))
+    wait(41 * day)
+    keyed = coordinator().with_header("idempotency-key", "storm")
+    expect postpone(anonymous(), event, 7).status() == 401
+    expect postpone(keyed, event, 0).status() == 400
+    expect refusal(postpone(keyed, event, 7)) == "409 already_started"
+    expect coordinator().get(event).json_at("schedule") == cutoffs(10, 20, 30)
+
+    expect coordinator().put("{event}/schedule", cutoffs(10, 20, 30, starts: 50)).status() == 200
+    expect postpone(keyed, event, 7).json_at("schedule") == cutoffs(10, 20, 30, starts: 57)
   })
 }
 
