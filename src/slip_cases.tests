@@ -75,6 +75,18 @@ fn Hall.coming(self) -> List<(Text, Int)> {
 // The cutoffs of Ann's events, with this start.
 fn starting(at: Moment) -> Text { cutoffs(10, 20, 30).replace("{day_at(40)}", "{at}") }
 
+// Case 3.
+fn Hall.keep_the_start_ahead(self) {
+  (path, gone_by) = ("{@gala}/schedule", starting(day_at(30)))
+  expect refusal(@cora.put(path, gone_by)) == "422 start_in_past"
+  expect @cora.get(@gala).json_at("schedule") == starting(day_at(36))
+  expect @coming() == [("Gala", 110), ("Supper", 0)]
+
+  backdated = gone_by.replace("{day_at(10)}", "{day_at(10) - 1s}")
+  expect refusal(@cora.put(path, backdated)) == "409 cutoff_passed"
+  expect @cora.put(path, starting(Clock.now() + 1h)).status() == 200
+}
+
 // Case 4.
 fn Hall.leave_the_lunch_served(self) {
   expect refusal(postpone(@cora, @lunch, 14)) == "409 already_started"
@@ -101,6 +113,7 @@ test "the owner's cases for slips" {
     scene = hall()
     scene.approve_only_in_full()
     scene.send_unwanted_bodies()
+    scene.keep_the_start_ahead()
     scene.leave_the_lunch_served()
     scene.hold_the_lunch_later()
   })
