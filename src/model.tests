@@ -165,6 +165,7 @@ fn Banquet.reschedule(edit self, caller: Caller, days: [Int], today: Int) -> Lit
   moved = [0, 1, 2].filter(cutoff => days[cutoff] != @days[cutoff])
   if moved.any(cutoff => @has_passed(cutoff, today)) { return "409 cutoff_passed" }
   if moved.any(cutoff => days[cutoff] < today) { return "422 cutoff_in_past" }
+  if days[3] != @days[3] and days[3] < today { return "422 start_in_past" }
   @days = copy days
   "200"
 }
@@ -500,10 +501,17 @@ test "the server agrees with the model once requests are pending" (steps: List<S
   compare(opening + steps)
 }
 
-// Ann's banquet was yesterday, and Bo's is about to start. A coordinator tries to postpone both.
+// Ann's banquet was yesterday, and Bo's is about to start. Coordinators try to move both.
 test "the server agrees with the model once a banquet has started" (steps: List<Step>)
     with scenarios {
   set_time_limit(5m)
-  opening: List<Step> = [:days_pass(3), :days_pass(2), :postpone(1, 3), :postpone(0, 1)]
+  opening: List<Step> = [
+    :days_pass(3),
+    :days_pass(2),
+    :postpone(1, 3),
+    :reschedule(1, :one(3, -1)),
+    :postpone(0, 1),
+  ]
+
   compare(opening + steps)
 }

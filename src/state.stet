@@ -174,6 +174,16 @@ pub State is saved_state.Stored {
     kept_times = tx.keeps_rule("no time is set after the year 9999", times_fit)
     proved require kept_times
 
+    // A banquet whose start was backdated would leave the kitchen's list without being served.
+    starts_ahead = events.all_new_values(
+      before.events,
+      row => open(row).schedule.starts_at,
+      starts_at => starts_at > tx.now,
+    )
+
+    kept_starts = tx.keeps_rule("no start is set in the past", starts_ahead)
+    proved require kept_starts
+
     asked_properly = requests.all_changes(before.requests, (_, old_row, new_row) => {
       (none, some(row)) = (old_row, new_row) else return true
       request = open(row)

@@ -208,6 +208,13 @@ test "no time is set after the year 9999, but an older event that has one still 
   expect broken_by_replacing(moved, "cora", 0, gala()) == ""
 }
 
+test "no start is set in the past, but an event that has started still works" {
+  sooner = gala().with_schedule(Schedule { ..gala().schedule, starts_at: hour(35) }, hour(0))
+  expect broken_by_saving("cora", 34, sooner.at(hour(34))) == ""
+  expect broken_by_saving("cora", each(35, 36, 50), sooner.at(hour(35))).contains("no start")
+  expect broken_by_replacing(sooner, "cora", 50, sooner.at(hour(50))) == ""
+}
+
 fn change(standard: Int, vegan: Int = 0) -> Difference {
   changes = MealChanges { standard, vegan }
   difference.difference_of(standard + vegan, changes) else panic("they add up")
