@@ -29,7 +29,7 @@ None.
 13. Only a coordinator postpones a banquet, and doing so changes no guests, no staff plates and no
     other event.
 14. A write's body that the route doesn't take is refused, and the refusal changes nothing.
-15. A banquet that has started is never postponed.
+15. No start is ever set in the past, and a banquet that has started is never postponed.
 
 ## Other rules
 - Guests and staff each have their own list of diets, and each has to add up by itself.
@@ -45,7 +45,8 @@ None.
 - Sending the guests or staff plates that are already there succeeds at any stage.
 - The revision or schedule that's saved last stands, and `If-Match` is ignored.
 - A cutoff that's still ahead may be moved to any time that's still ahead, and the host isn't told.
-- `starts_at` may be changed at any stage, as long as it isn't before `diets_close_at`.
+- `starts_at` may be changed at any stage, to a time that's still ahead and isn't before
+  `diets_close_at`. Sending the start that's already there succeeds even once it has gone by.
 - Whether a start has gone by is judged by the clock alone. Unlike a passed cutoff it isn't saved, so
   setting the clock back before a start lets that banquet be postponed again.
 - A host sees their event's true staff plates, including any that a late request added.

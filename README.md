@@ -50,7 +50,7 @@ Once it's listening, this adds a host, books their event, and fills it in:
 | `GET /events`, `GET /events/:id` | coordinator, its host | Shows events, with `guarantee` and `billable_guests` |
 | `PUT /events/:id/guests` | its host | Replaces the guests' `count` and `meals`. A diet that's left out is 0 |
 | `PUT /events/:id/staff` | coordinator | The same for staff plates |
-| `PUT /events/:id/schedule` | coordinator | Replaces the four times |
+| `PUT /events/:id/schedule` | coordinator | Replaces the four times. Any that changes has to be in the future |
 | `POST /events/:id/postpone` | coordinator | Puts a banquet off by a number of `days` |
 | `DELETE /events/:id` | coordinator | Removes an event that has no guarantee yet |
 | `POST /events/:id/guests/requests` | its host | Asks for a late change to the guests |
@@ -85,7 +85,7 @@ A refusal is `{"error": CODE, "message": …}`, and changes nothing:
 | 401, 403 | The token is missing or unknown, or `wrong_role` |
 | 404 | There's no such event, request or person, or it's hidden from this host |
 | 409 | `count_closed`, `diets_closed`, `cutoff_passed`, `already_started` for a postponement, or `guaranteed` for a removal. For late requests, `not_late`, `does_not_fit`, `too_many_requests` or `not_pending` |
-| 422 | `meals_mismatch`, `cutoff_in_past`, `too_far_ahead` or `unknown_host` |
+| 422 | `meals_mismatch`, `cutoff_in_past`, `start_in_past`, `too_far_ahead` or `unknown_host` |
 
 ## Postponing
 
@@ -144,12 +144,13 @@ Proved of every route and job, and also checked on each change before it's saved
 - An event is booked with no guests, and they change only by its host's revision or approved request.
   Only coordinators change staff plates, schedules and people, or book and remove events.
 - An event keeps its name and its host. A person keeps their role, and is never deleted.
-- No time in a schedule is set after the year 9999.
+- No start is set in the past, and no time in a schedule after the year 9999.
 
 Those proofs say what's never saved, and not that a call is accepted. They have two limits:
 - A host is whoever has that host's token. A coordinator can issue one, and so can act as any host.
-- Time is the machine's clock. Setting it back reopens a cutoff that hadn't been saved yet. If it
-  jumps ahead, cutoffs pass early, and stay passed once it's put right.
+- Time is the machine's clock. Setting it back reopens a cutoff that hadn't been saved yet, and puts a
+  start that had gone by ahead again. If it jumps ahead, cutoffs pass early, and stay passed once it's
+  put right.
 
 Proved of the functions that the routes call:
 - In every event, the guests' meals add up to their count and the staff's to theirs. The kitchen's

@@ -31,6 +31,7 @@ pub data LateChange { request: Text, at: Moment, part: Part, difference: Differe
 pub type Refusal =
   | cutoff_in_past
   | cutoff_passed
+  | start_in_past
   | count_closed
   | diets_closed
   | not_late
@@ -202,7 +203,8 @@ pub fn Event.with_schedule(self, schedule: Schedule, now: Moment) -> Event {
         schedule.diets_close_at == @schedule.diets_close_at
       } else {
         schedule.diets_close_at > now
-      }))
+      })
+      and (schedule.starts_at == @schedule.starts_at or schedule.starts_at > now))
 
   claim if succeeds { result == Event { ..@at(now), schedule } }
 
@@ -211,6 +213,10 @@ pub fn Event.with_schedule(self, schedule: Schedule, now: Moment) -> Event {
   check_move(@schedule.guarantee_at, schedule.guarantee_at, passed >= 1, now)
   check_move(@schedule.count_closes_at, schedule.count_closes_at, passed >= 2, now)
   check_move(@schedule.diets_close_at, schedule.diets_close_at, passed >= 3, now)
+  if schedule.starts_at != @schedule.starts_at and schedule.starts_at <= now {
+    fail Refusal.start_in_past
+  }
+
   Event { ..current, schedule }
 }
 

@@ -73,6 +73,17 @@ test "a cutoff moves only while it's ahead, and only to a time that's ahead" {
   expect gala().with_schedule(cutoffs(10, 20, 35), hour(30)) fails :cutoff_passed
 }
 
+test "a start moves only to a time that's ahead, but may stay where it is" {
+  later = Schedule { ..gala().schedule, starts_at: hour(35) }
+  expect gala().with_schedule(later, hour(35) - 1us).schedule == later
+  expect gala().with_schedule(later, each(hour(35), hour(36))) fails :start_in_past
+  expect gala().with_schedule(gala().schedule, hour(35)) == gala().at(hour(35))
+
+  // A cutoff's refusal comes first.
+  expect gala().with_schedule(cutoffs(10, 20, 25), hour(27)) fails :cutoff_in_past
+  expect gala().with_schedule(cutoffs(10, 20, 25), hour(35)) fails :cutoff_passed
+}
+
 test "a request is late from the moment that what it changes is closed" {
   for (part, asked, closes) in [
     (Part.guests, change(1), 20),

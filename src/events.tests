@@ -183,6 +183,20 @@ test "a coordinator moves the cutoffs that are still ahead" {
   })
 }
 
+test "a start in the past is refused after the usual checks, and without using up the key" {
+  with_server(() => {
+    ann = add_person("ann", "host")
+    (path, gone_by) = ("{venue.book(ann)}/schedule", cutoffs(10, 20, 30, starts: 31))
+    wait(35 * day)
+
+    keyed = coordinator().with_header("idempotency-key", "sooner")
+    expect refusal(ann.client.put(path, gone_by)) == "403 wrong_role"
+    expect keyed.put("/events/nothing/schedule", gone_by).status() == 404
+    expect refusal(keyed.put(path, gone_by)) == "422 start_in_past"
+    expect keyed.put(path, cutoffs(10, 20, 30, starts: 36)).status() == 200
+  })
+}
+
 // The usual cutoffs, and a start that's sent just as it's written here.
 fn starting(at: Str) -> Text { cutoffs(10, 20, 30).replace("{venue.day_at(40)}", at) }
 
