@@ -37,8 +37,8 @@ fn Hall.is_pending(self, request: Str) -> Bool { @cora.get(request).text_at("sta
 fn Hall.approve_only_in_full(self) {
   request = ask(@ann.client, @gala, "guests", late(10))
   keyed = @cora.with_header("idempotency-key", "ten more")
-  for body in [`{"count_change": 2}`, "junk"] {
-    expect keyed.post("{request}/approve", body).status() == 400
+  for (query, body) in [("", `{"count_change": 2}`), ("", "junk"), ("?count_change=2", "")] {
+    expect keyed.post("{request}/approve{query}", body).status() == 400
     expect @is_pending(request) and @billable(@gala) == 100
   }
 
@@ -108,6 +108,31 @@ fn Hall.hold_the_lunch_later(self) {
   expect reply.text_at("stage") == "diets_closed" and reply.int_at("guarantee") == 100
 }
 
+// Case 6.
+fn Hall.misspell_queries(self) {
+  for path in [
+    "/requests?state=pending",
+    "/requests?status=pending&x=",
+    "/totals?form=2040-01-01T00:00:00Z",
+    "/events?host=nobody",
+    "/people?role=kitchen",
+    "{@gala}?limit=1",
+  ] {
+    expect @cora.get(path).status() == 400
+  }
+
+  for (query, listed) in [
+    ("status=pending&limit=1&cursor=", 0),
+    ("status=", 3),
+    ("cursor=zzz", 3),
+  ] {
+    reply = @cora.get("/requests?{query}")
+    expect reply.status() == 200 and reply.int_at("requests.size") == listed
+  }
+
+  expect anonymous().get("/healthz?probe=1").status() == 200
+}
+
 test "the owner's cases for slips" {
   with_server(() => {
     scene = hall()
@@ -116,5 +141,6 @@ test "the owner's cases for slips" {
     scene.keep_the_start_ahead()
     scene.leave_the_lunch_served()
     scene.hold_the_lunch_later()
+    scene.misspell_queries()
   })
 }
