@@ -107,3 +107,72 @@ test "a write that takes no body accepts an empty object" {
     }
   })
 }
+
+// Every route but the health check.
+fn routes() -> List<(Text, Text)> {
+  served_routes().filter(((_, pattern)) => pattern != "/healthz")
+}
+
+// The query parameters that README.md gives each route.
+fn documented(method: Str, pattern: Str) -> List<Text> {
+  match "{method} {pattern}" {
+    "GET /people" | "GET /events" => ["limit", "cursor"]
+    "GET /requests" => ["limit", "cursor", "status", "event"]
+    "GET /totals" => ["limit", "cursor", "from", "until"]
+    else => []
+  }
+}
+
+fn with_query(call: Call, query: Str) -> Call { Call { ..call, path: "{call.path}?{query}" } }
+
+test "every route takes its own query parameters and no others, and keeps its key for the next try" {
+  with_server(() => {
+    expect routes().size >= 21
+    for (method, pattern) in routes() {
+      good = with_key(props().good_call(method, pattern), "{method} {pattern}")
+      var own = List<Text>()
+      for (name, value) in [
+        ("limit", "1"),
+        ("cursor", "zzz"),
+        ("status", "pending"),
+        ("event", "nothing"),
+        ("from", "2040-01-01T00:00:00Z"),
+        ("until", "2041-01-01T00:00:00Z"),
+        ("id", "nothing"),
+      ] {
+        if documented(method, pattern).has(name) {
+          own.push("{name}={value}")
+        } else {
+          check_refused([with_query(good, "{name}={value}"), with_query(good, "{name}=")])
+        }
+      }
+
+      query = own.join("&")
+      odd = ["x", "=", "=1", "Limit=1", "limit[]=1", "limit+=1", "?limit=1", "%ff=1", "%=1"]
+      check_refused(odd.map(it => with_query(good, it)))
+      check_refused(odd.map(it => with_query(good, "{query}&{it}")))
+      check_order(with_query(good, "x="), "{pattern}?x=")
+      expect with_query(good, query).send().status() < 300
+    }
+  })
+}
+
+test "no route ignores a query parameter" (name: Text, value: Text) {
+  set_time_limit(5m)
+  with_server(() => {
+    (scene, query) = (props(), "{name.percent_encode()}={value.percent_encode()}")
+    others = routes().filter(((method, pattern)) => not documented(method, pattern).has(name))
+    check_refused(
+      others.map(((method, pattern)) => with_query(scene.good_call(method, pattern), query))
+    )
+  })
+}
+
+test "a query is read as usual if it's escaped, has empty pairs, or comes with HEAD" {
+  with_server(() => {
+    _ = props()
+    expect coordinator().get("/events?&%6cimit=1&&cursor&").int_at("events.size") == 1
+    expect coordinator().call("HEAD", "/events?limit=1", "").status() == 200
+    expect coordinator().call("HEAD", "/events?host=nobody", "").status() == 400
+  })
+}
