@@ -28,7 +28,8 @@ None.
     changes nothing.
 13. Only a coordinator postpones a banquet, and doing so changes no guests, no staff plates and no
     other event.
-14. A write's body that the route doesn't take is refused, and the refusal changes nothing.
+14. A write's body or a query parameter that the route doesn't take is refused, and the refusal
+    changes nothing. Only the health check ignores its query.
 15. No start is ever set in the past, and a banquet that has started is never postponed.
 
 ## Other rules
@@ -55,7 +56,7 @@ None.
   out the guarantee.
 - A name has 1 to 200 characters. An event has up to 1,000,000 guests, and as many staff plates.
 - A write that takes no body accepts `{}` with any spacing, but not a body that's only spaces. A body
-  of over 16 KiB gets 413 from every write.
+  of over 16 KiB gets 413 from every write, and a read ignores its body.
 - A request has to have `count_change` and `meal_changes`, even if they're `0` and `{}`.
 - Nobody can withdraw a request for staff plates, so a coordinator declines it instead.
 - A pending request outlasts its asker's token, and can still be approved.

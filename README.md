@@ -63,15 +63,15 @@ Once it's listening, this adds a host, books their event, and fills it in:
 | `GET /healthz` | anyone | Says whether the server is ready |
 
 Approving, declining, withdrawing, removing an event, and replacing or revoking a token take no body,
-and answer 400 to any but an empty one or `{}`. There's no partial approval.
+and answer 400 to any but an empty one or `{}`. There's no partial approval. Every route but the
+health check answers 400 to a query parameter that it doesn't take, even one with an empty value.
 
 Times are RFC 3339, and are shown in UTC, where an event has to start before the year 10000.
 
 Events are listed by start time, and requests oldest first. A list takes `limit` (1 to 200, or 50 if
 it's left out) and `cursor`, which is the previous page's `next`. A page of totals with thousands of
 late changes ends short of its limit, so go on until `next` is null. A cursor that isn't recognized
-gets the first page, and an unknown query parameter is ignored. An event whose start moves while
-you're paging may be listed twice, or not at all.
+gets the first page. An event whose start moves while you're paging may be listed twice, or not at all.
 
 A write that repeats its caller's `Idempotency-Key` header within a day isn't done again. It gets the
 first response, or 409 `already_done` if that had a token in it. Another request under the same key
@@ -194,7 +194,8 @@ Only tested:
 - The limit of 100 requests, the order of a request's refusals, and the name in `settled_by`.
 - That a list leaves nothing out while its events stay put, and its order, range of dates and pages.
 - That lists, cursors and writes give away none of the secrets above.
-- That every write refuses a body that it doesn't take, and saves nothing (src/inputs.tests).
+- That a write's body or a query parameter that the route doesn't take is refused, and changes nothing
+  (src/inputs.tests).
 - That cutoffs show up on time in reads.
 - That a repeated `Idempotency-Key` isn't done again.
 - That acknowledged changes survive crashes, power failures and races.

@@ -1,8 +1,27 @@
-// Refuses what a route doesn't take. The library would ignore a body that no handler reads, so a
-// caller who sent one would get something other than what they asked for.
+// Refuses what a route doesn't take. The library would ignore a body or a query parameter that no
+// handler reads, so a caller who sent one would get something other than what they asked for.
 import error
 import json { Json }
+import url
 import server/http
+
+// These are the fields of the `Wanted` that each route's handler takes.
+table parameters_of(route: Str) -> List<Str> {
+  "GET /people" or "GET /events" => ["cursor", "limit"]
+  "GET /requests"                => ["status", "event", "cursor", "limit"]
+  "GET /totals"                  => ["from", "until", "cursor", "limit"]
+  _                              => []
+}
+
+fn check_query(route: Str, target: Str) {
+  (_, some(query)) = target.cut('?') else return
+  taken = parameters_of(route)
+  for param in url.parse_query(query) {
+    if not taken.has(param.name) {
+      fail error.with_field(error.bad_request("isn't a query parameter of this route"), param.name)
+    }
+  }
+}
 
 // Any other write takes no body, so a new one refuses its body until it's listed here.
 const routes_with_a_body = [
@@ -25,7 +44,8 @@ fn check_no_body(body: [u8]) {
   }
 }
 
-// The library's usual order, with these refusals after its 401 and before the route runs.
+// The library's usual order, with these refusals after its 401 and before the route runs. The
+// health check never comes here.
 pub data Strict { max_body: Size }
 
 pub Strict is http.Order<Text> {
@@ -34,7 +54,9 @@ pub Strict is http.Order<Text> {
     found = arrived.require_route()
     arrived.require_caller()
 
-    route = "{found.method} {arrived.pattern(found)}"
+    method = if found.method == "HEAD" { "GET" } else { found.method }
+    route = "{method} {arrived.pattern(found)}"
+    check_query(route, arrived.request().target())
     if found.writes and not routes_with_a_body.has(route) {
       arrived.read_body(steps, @max_body)
       check_no_body(arrived.body())
