@@ -1,5 +1,5 @@
 // The owner's cases for slips that have to be refused. Each goes on from the one before.
-import server/scenarios { TestClient, anonymous, day, wait }
+import server/scenarios { Reply, TestClient, anonymous, day, wait }
 import ./venue {
   add_person, ask, book, coordinator, cutoffs, day_at, late, postpone, refusal, revision,
   with_server,
@@ -133,6 +133,34 @@ fn Hall.misspell_queries(self) {
   expect anonymous().get("/healthz?probe=1").status() == 200
 }
 
+// Sends this JSON string as an event's name, a person's name and a reason.
+fn Hall.send_as_names(self, quoted: Str) -> List<Reply> {
+  booking = venue.booking(@bob.id, cutoffs(50, 60, 70, starts: 80), "TEXT")
+  [
+    @cora.post("/events", booking.replace(`"TEXT"`, quoted)),
+    @cora.post("/people", `{"name":"TEXT","role":"host"}`.replace(`"TEXT"`, quoted)),
+    @ann.client.post("{@gala}/guests/requests", late(1, reason: "TEXT").replace(`"TEXT"`, quoted)),
+  ]
+}
+
+fn Hall.lists(self) -> List<Text> {
+  ["/events", "/people", "/requests"].map(path => @cora.get(path).body)
+}
+
+// Case 7.
+fn Hall.send_control_characters(self) {
+  before = @lists()
+  for quoted in [`"Gala\u001b[2J"`, `"a\u0000"`, `"a\nb"`, `"a\tb"`, `"a\u007f"`, `"a\u009b"`] {
+    expect @send_as_names(quoted).map(reply => reply.status()) == [400, 400, 400]
+  }
+
+  expect @lists() == before
+  for i, reply in @send_as_names(`"Zoë 李 \ud83d\udc69\u200d\ud83c\udf73"`) {
+    expect reply.status() == 201
+    expect reply.text_at(if i == 2 { "reason" } else { "name" }) == "Zoë 李 👩\u{200d}🍳"
+  }
+}
+
 test "the owner's cases for slips" {
   with_server(() => {
     scene = hall()
@@ -142,5 +170,6 @@ test "the owner's cases for slips" {
     scene.leave_the_lunch_served()
     scene.hold_the_lunch_later()
     scene.misspell_queries()
+    scene.send_control_characters()
   })
 }
