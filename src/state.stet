@@ -278,8 +278,18 @@ pub State is saved_state.Stored {
 
     kept_applied = tx.keeps_rule("an approval takes effect on its event", approvals_applied)
     proved require kept_applied
+
+    // Printing one could take over a reader's terminal. An older row may have one, and keeps it.
+    text_is_plain = people.all_new_values(before.people, row => row.name, it => is_plain(it))
+      and events.all_new_values(before.events, row => open(row).name, it => is_plain(it))
+      and requests.all_new_values(before.requests, row => open(row).reason, it => is_plain(it))
+
+    kept_plain = tx.keeps_rule("no new name or reason holds a control character", text_is_plain)
+    proved require kept_plain
   }
 }
+
+fn is_plain(text: Str) -> Bool { not text.has_controls() }
 
 // Whether `rule` holds for each event that was edited. It's also given the event's host.
 fn all_revisions(before: State, after: State, now: Moment, rule: fn(Str, Change) -> Bool) -> Bool {

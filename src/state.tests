@@ -405,3 +405,24 @@ test "an approval neither changes a guarantee nor reopens a cutoff" {
     gala().with_schedule(Schedule { ..gala().schedule, diets_close_at: hour(38) }, hour(0))
   expect broken_by_approving(postponed.with_late_change(entry())).contains("reopened")
 }
+
+// The first rule that's broken by saving this text as a person's name, an event's and a reason.
+fn broken_by_wording(text: Name) -> List<Text> {
+  person = Person { name: text, role: :host, token_hash: none }
+  event = Private("bo", banquet.book(text, gala().schedule, hour(0)))
+  [
+    broken_by("cora", 0, state => state.people.put("new", person)),
+    broken_by("cora", 0, state => state.events.put("new", event)),
+    broken_by_asking("ann", "ann", LateRequest { ..cousins(), reason: text }),
+  ]
+}
+
+test "no new name or reason holds a control character" {
+  expect broken_by_wording("Zoë ~\u{a0}李") == ["", "", ""]
+  text = "a{Char(each(0x00, 0x1f, 0x7f, 0x9f))}"
+  expect broken_by_wording(text).all(rule => rule.contains("control character"))
+
+  renamed = Person { name: text, role: :host, token_hash: none }
+  expect broken_by("cora", 0, state => state.people.put("bo", renamed))
+    .contains("control character")
+}
