@@ -1,6 +1,7 @@
-// old_data/ was saved by the last version without late requests, and lacks only its zero padding.
-import server/scenarios { as_user, kill, start }
-import ./venue { ask, coordinator, late }
+// old_data/ was saved by the last version without late requests, and old_names/ by the last that
+// accepted control characters. Each lacks only its zero padding.
+import server/scenarios { TestClient, as_user, kill, start }
+import ./venue { ask, coordinator, late, postpone }
 
 with scenarios
 
@@ -41,5 +42,46 @@ test "an event that closed under the last version shows as before, and takes a l
 
     expect ann.get(old_event).int_at("billable_guests") == 105
     expect coordinator().get("{old_event}/totals").int_at("late_changes.size") == 1
+  })
+}
+
+const files_with_old_names: [(Str, [u8])] = embed "old_names/"
+
+// A host, their event and their pending request, with an escape in both names and in the reason.
+const odd_host = "/people/06647276d7520029518b45b90f78a5b0"
+const odd_event = "/events/06647276d759d0ebe96a8137811632c3"
+const odd_request = "/requests/066472774239309161510d2556091481"
+const odd_hosts_token = "1282f3cee7e648d671b89f8ed23c7328"
+
+fn check_old_names(host: TestClient) {
+  saved = "a\u{1b}b"
+  expect coordinator().get("/people").text_at("people.0.name") == saved
+  expect host.get(odd_event).text_at("name") == saved
+  expect coordinator().get("/totals").text_at("totals.0.name") == saved
+  expect host.get(odd_request).text_at("reason") == saved
+}
+
+// The owner's case 8 for slips.
+test "names and reasons that were saved with control characters show and work as before" {
+  venue.with_data(files_with_old_names, () => {
+    host = as_user("ann").with_header("authorization", "Bearer {odd_hosts_token}")
+    check_old_names(host)
+    expect host.get(odd_request).text_at("status") == "pending"
+
+    expect coordinator().post("{odd_request}/approve", "").status() == 200
+    expect postpone(coordinator(), odd_event, 14).status() == 200
+    renewed = as_user("ann").with_login(coordinator().post("{odd_host}/token", ""))
+    if each(false, true) {
+      kill()
+      start([])
+    }
+
+    check_old_names(renewed)
+    expect host.get(odd_event).status() == 401
+    expect renewed.get(odd_request).text_at("status") == "approved"
+    event = renewed.get(odd_event)
+    expect event.int_at("billable_guests") == 101
+    expect event.text_at("schedule.starts_at") == "2040-05-29T18:00:00.000Z"
+    expect coordinator().delete("{odd_host}/token").status() == 204
   })
 }
