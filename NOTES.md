@@ -31,6 +31,8 @@ None.
 14. A write's body or a query parameter that the route doesn't take is refused, and the refusal
     changes nothing. Only the health check ignores its query.
 15. No start is ever set in the past, and a banquet that has started is never postponed.
+16. No new name or reason holds a control character, and all data that's already saved still opens.
+    One that was saved with such a character shows as it is, and its row works as any other does.
 
 ## Other rules
 - Guests and staff each have their own list of diets, and each has to add up by itself.
@@ -54,6 +56,7 @@ None.
 - Every coordinator manages every event, and all kitchen staff see every event's totals.
 - The kitchen sees the guest count as it changes, so a cook who looks at the first cutoff can work
   out the guarantee.
+- Coordinators' names come from `COORDINATOR_TOKENS`, and only that setting's own rules limit them.
 - A name has 1 to 200 characters. An event has up to 1,000,000 guests, and as many staff plates.
 - A write that takes no body accepts `{}` with any spacing, but not a body that's only spaces. A body
   of over 16 KiB gets 413 from every write, and a read ignores its body.

@@ -66,6 +66,10 @@ Approving, declining, withdrawing, removing an event, and replacing or revoking 
 and answer 400 to any but an empty one or `{}`. There's no partial approval. Every route but the
 health check answers 400 to a query parameter that it doesn't take, even one with an empty value.
 
+An event's name, a person's name or a request's reason gets 400 if it holds a control character:
+U+0000 to U+001F or U+007F to U+009F, which include tabs and line breaks. One that an earlier version
+saved still shows as it is.
+
 Times are RFC 3339, and are shown in UTC, where an event has to start before the year 10000.
 
 Events are listed by start time, and requests oldest first. A list takes `limit` (1 to 200, or 50 if
@@ -145,6 +149,7 @@ Proved of every route and job, and also checked on each change before it's saved
   Only coordinators change staff plates, schedules and people, or book and remove events.
 - An event keeps its name and its host. A person keeps their role, and is never deleted.
 - No start is set in the past, and no time in a schedule after the year 9999.
+- No event or person is given a name with a control character, and no request such a reason.
 
 Those proofs say what's never saved, and not that a call is accepted. They have two limits:
 - A host is whoever has that host's token. A coordinator can issue one, and so can act as any host.
@@ -199,7 +204,8 @@ Only tested:
 - That cutoffs show up on time in reads.
 - That a repeated `Idempotency-Key` isn't done again.
 - That acknowledged changes survive crashes, power failures and races.
-- That data from before late requests opens (src/upgrade.tests).
+- That data from before late requests opens, and so does data whose names and reasons hold control
+  characters (src/upgrade.tests).
 
 src/model.tests compares the server with a model of the spec, over several events, their late
 requests and postponements, every kind of caller and all six diets.

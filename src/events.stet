@@ -12,7 +12,7 @@ import ./meals { Count, Meals, Party }
 import ./paging
 import ./role { Role }
 import ./schedule { is_too_far_ahead, Schedule, Stage }
-import ./state { database, event_in, Name, State }
+import ./state { database, event_in, NewName, State }
 
 pub fn add_routes(edit router: http.Router<Text>) {
   router.write("POST /events", book)
@@ -99,7 +99,7 @@ fn check_year(schedule: Schedule) {
   if is_too_far_ahead(schedule.starts_at) { fail explain(:too_far_ahead) }
 }
 
-data NewEvent is Json { name: Name, host: Text, schedule: Schedule }
+data NewEvent is Json { name: NewName, host: Text, schedule: Schedule }
 
 fn book(caller: SignedIn<Text>, request: Request, new: NewEvent) -> Response {
   database.write(request, caller, (state, tx) => {

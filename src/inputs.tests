@@ -176,3 +176,34 @@ test "a query is read as usual if it's escaped, has empty pairs, or comes with H
     expect coordinator().call("HEAD", "/events?host=nobody", "").status() == 400
   })
 }
+
+// Each call that saves a name or a reason, with this text for it.
+fn Props.calls_that_name(self, text: Str) -> List<Call> {
+  person = json.object().put("name", text).put("role", "host").finish()
+  booking = venue.booking(@host.id, cutoffs(10, 20, 30), text)
+  asking = late(1, reason: text)
+  [
+    coordinator().new_request("POST", "/people", person),
+    coordinator().new_request("POST", "/events", booking),
+    @host.client.new_request("POST", "{@closed}/guests/requests", asking),
+    coordinator().new_request("POST", "{@closed}/staff/requests", asking),
+  ]
+}
+
+test "a name or a reason may hold any character but a control character" {
+  with_server(() => {
+    scene = props()
+    for code in 0x00..=0x9f {
+      if 0x20 <= code <= 0x7e { continue }
+      check_refused(scene.calls_that_name("a{Char(u8(code))}b"))
+    }
+
+    // These are next to those ranges, or are invisible without being control characters.
+    welcome = scene.calls_that_name("a ~\u{a0}\u{ad}\u{200d}\u{200f}\u{2028}b")
+    for i, bad in scene.calls_that_name("a\n") {
+      check_order(bad, bad.path.replace(scene.closed, "/events/:id"))
+      expect with_key(bad, "key {i}").send().status() == 400
+      expect with_key(welcome[i], "key {i}").send().status() == 201
+    }
+  })
+}

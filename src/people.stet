@@ -9,7 +9,7 @@ import server/verbs { Verbs }
 import ./access
 import ./paging
 import ./role { Role }
-import ./state { database, Name, Person, State }
+import ./state { database, NewName, Person, State }
 
 pub fn add_routes(edit router: http.Router<Text>) {
   router.write("POST /people", add)
@@ -25,7 +25,7 @@ fn describe(id: Str, person: Person) -> PersonResponse {
   PersonResponse { id, name, role, has_token: token_hash is not none }
 }
 
-data NewPerson is Json { name: Name, role: Role }
+data NewPerson is Json { name: NewName, role: Role }
 
 fn add(caller: SignedIn<Text>, request: Request, new: NewPerson) -> Response {
   token = auth.new_token()

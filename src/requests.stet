@@ -12,7 +12,7 @@ import ./event { LateChange, Part }
 import ./events
 import ./late_request { Decision, LateRequest, Status }
 import ./paging { PageSize }
-import ./state { database, event_in, Name, request_in, State }
+import ./state { database, event_in, NewName, request_in, State }
 
 pub fn add_routes(edit router: http.Router<Text>) {
   router.write("POST /events/:id/guests/requests", ask_for_guests)
@@ -60,7 +60,7 @@ fn describe(id: Str, asked: LateRequest) -> RequestResponse {
   }
 }
 
-data NewRequest is Json { count_change: Shift, meal_changes: MealChanges, reason: Name }
+data NewRequest is Json { count_change: Shift, meal_changes: MealChanges, reason: NewName }
 
 fn NewRequest.difference(self) -> Difference {
   difference.difference_of(@count_change, @meal_changes) else fail error.new(
@@ -106,6 +106,15 @@ fn make_request(
       and state.events.row(event_id) is some(row)
       and row.owner == was.owner
       and identical(event_in(row), event_in(was).at(tx.now))
+  }
+
+  // The only reason that it saves is the one that was sent.
+  claim if succeeds {
+    every id: Text {
+      if state.requests.row(id) is some(row) and (old state).requests.row(id) is none {
+        request_in(row).reason == new.reason
+      }
+    }
   }
 
   booking = access.booking(state, viewer, event_id)
