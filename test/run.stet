@@ -48,12 +48,13 @@ fn ask(by: web.Client, id: Str, part: Str, change: Int) -> Text {
   by.post_json<Added>("/events/{id}/{part}/requests", body.finish()).id
 }
 
+// The start is a day after the last cutoff, so that a slow run can still postpone the event.
 fn schedule(guarantee_at: Moment, gap: Duration = 24h) -> json.Writer {
   json.object()
     .put("guarantee_at", guarantee_at)
     .put("count_closes_at", guarantee_at + gap)
     .put("diets_close_at", guarantee_at + gap * 2)
-    .put("starts_at", guarantee_at + gap * 3)
+    .put("starts_at", guarantee_at + gap * 2 + 24h)
 }
 
 fn main() {
@@ -115,6 +116,6 @@ fn main() {
     panic("the late changes are wrong")
   }
 
-  if totals.starts_at != guarantee_at + gap * 3 + 24h * 365 { panic("the start is wrong") }
+  if totals.starts_at != guarantee_at + gap * 2 + 24h * 366 { panic("the start is wrong") }
   if exec.stop(server, :term, 10s) is not :exited(0) { panic("the server didn't stop cleanly") }
 }
