@@ -85,7 +85,7 @@ A refusal is `{"error": CODE, "message": …}`, and changes nothing:
 
 | Status | When |
 |-|-|
-| 400 | The input is malformed, as with an unknown diet or times that are out of order |
+| 400 | The input is malformed, as with an unknown diet, an unknown query parameter or times that are out of order. This comes after 401, and before 403 and 404 |
 | 401, 403 | The token is missing or unknown, or `wrong_role` |
 | 404 | There's no such event, request or person, or it's hidden from this host |
 | 409 | `count_closed`, `diets_closed`, `cutoff_passed`, `already_started` for a postponement, or `guaranteed` for a removal. For late requests, `not_late`, `does_not_fit`, `too_many_requests` or `not_pending` |
@@ -194,8 +194,8 @@ Only tested:
   coordinators list people.
 - That each route calls those functions with the values that were sent, and saves what they return,
   such as a revision's meals or a postponement's new cutoffs.
-- That a write which is allowed is accepted and answered with what it saved, and the status and JSON
-  of each reply.
+- That a write which is allowed is accepted and answered with what it saved, the status and JSON of
+  each reply, and which refusal comes first.
 - The limit of 100 requests, the order of a request's refusals, and the name in `settled_by`.
 - That a list leaves nothing out while its events stay put, and its order, range of dates and pages.
 - That lists, cursors and writes give away none of the secrets above.

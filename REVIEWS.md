@@ -1,5 +1,8 @@
 # Reviews
 
+The owner has answered every question below. 4, 10 and 11 are now refused, and the others are settled
+as built.
+
 ## 2027-01-06, at 8542298 (after postponing was added)
 
 **No bug found.**
