@@ -1,5 +1,8 @@
-import server/scenarios { TestClient, day, kill, move_clock, start, wait }
-import ./venue { add_person, coordinator, cutoffs, refusal, revision, try_booking, with_server }
+import server/scenarios { day, kill, move_clock, start, wait }
+import ./venue {
+  day_at, pages, starting, with_key, add_person, coordinator, cutoffs, refusal, revision,
+  try_booking, with_server,
+}
 
 with scenarios
 
@@ -35,21 +38,16 @@ test "a booking needs a host, and cutoffs that are in order and still ahead" {
   })
 }
 
-fn names_listed(client: TestClient) -> List<Text> {
-  reply = client.get("/events")
-  List.filled_by(reply.int_at("events.size"), i => reply.text_at("events.{i}.name"))
-}
-
 test "hosts see their own events and coordinators see all, by date" {
   with_server(() => {
     (ann, bo) = (add_person("ann", "host"), add_person("bo", "host"))
-    gala = venue.book(ann, "Gala", starts: 50)
-    _ = venue.book(bo, "Wedding", starts: 45)
-    _ = venue.book(ann, "Supper", starts: 40)
+    gala = venue.book(ann, "Gala", starting(day_at(50)))
+    _ = venue.book(bo, "Wedding", starting(day_at(45)))
+    _ = venue.book(ann, "Supper", starting(day_at(40)))
 
-    expect names_listed(ann.client) == ["Supper", "Gala"]
-    expect names_listed(bo.client) == ["Wedding"]
-    expect names_listed(coordinator()) == ["Supper", "Wedding", "Gala"]
+    expect pages(ann.client, "events") == [["Supper", "Gala"]]
+    expect pages(bo.client, "events") == [["Wedding"]]
+    expect pages(coordinator(), "events") == [["Supper", "Wedding", "Gala"]]
     expect coordinator().get(gala).status() == 200
     expect bo.client.get(gala).status() == 404
     expect refusal(add_person("kit", "kitchen").client.get(gala)) == "403 wrong_role"
@@ -189,16 +187,13 @@ test "a start in the past is refused after the usual checks, and without using u
     (path, gone_by) = ("{venue.book(ann)}/schedule", cutoffs(10, 20, 30, starts: 31))
     wait(35 * day)
 
-    keyed = coordinator().with_header("idempotency-key", "sooner")
+    keyed = with_key(coordinator(), "sooner")
     expect refusal(ann.client.put(path, gone_by)) == "403 wrong_role"
     expect keyed.put("/events/nothing/schedule", gone_by).status() == 404
     expect refusal(keyed.put(path, gone_by)) == "422 start_in_past"
     expect keyed.put(path, cutoffs(10, 20, 30, starts: 36)).status() == 200
   })
 }
-
-// The usual cutoffs, and a start that's sent just as it's written here.
-fn starting(at: Str) -> Text { cutoffs(10, 20, 30).replace("{venue.day_at(40)}", at) }
 
 test "an event can't start after the year 9999 in UTC, since RFC 3339 couldn't show it" {
   with_server(() => {

@@ -2,23 +2,33 @@
 // one that's added later.
 import json
 import server/scenarios { Call, TestClient, anonymous, served_routes, stored_rows }
-import ./venue { add_person, ask, book, coordinator, cutoffs, late, revision, with_server }
+import ./venue {
+  with_key, add_person, ask, book, coordinator, cutoffs, late, revision, with_server,
+}
 
 with scenarios
 
-// A host, and the paths of their open event, their closed one and a pending request.
-data Props { host: venue.Member, open: Text, closed: Text, request: Text }
+// A host and a coordinator, and the paths of the host's open event, their closed one and a pending
+// request.
+data Props { host: venue.Member, cora: TestClient, open: Text, closed: Text, request: Text }
 
 fn props() -> Props {
   host = add_person("ann", "host")
   (open, closed) = (book(host), book(host))
   venue.close_now(closed)
-  Props { host, open, closed, request: ask(host.client, closed, "guests", late(1)) }
+  request = ask(host.client, closed, "guests", late(1))
+  Props { host, cora: coordinator(), open, closed, request }
+}
+
+// The same, but every call has this Idempotency-Key.
+fn Props.keyed(self, key: Str) -> Props {
+  host = venue.Member { ..@host, client: with_key(@host.client, key) }
+  Props { ..self, host, cora: with_key(@cora, key) }
 }
 
 // A call that the route accepts.
 fn Props.good_call(self, method: Str, pattern: Str) -> Call {
-  (host, cora) = (@host.client, coordinator())
+  (host, cora) = (@host.client, @cora)
   (client, body) = match "{method} {pattern}" {
     "POST /people" => (cora, copy `{"name":"Bo","role":"host"}`)
     "POST /events" => (cora, venue.booking(@host.id, cutoffs(10, 20, 30)))
@@ -68,15 +78,11 @@ fn sent_by(client: TestClient, call: Call) -> Call {
   client.new_request(call.method, call.path, call.body)
 }
 
-fn with_key(call: Call, key: Str) -> Call {
-  Call { ..call, headers: call.headers + [(copy "idempotency-key", copy key)] }
-}
-
 test "every write refuses a body that it doesn't take, and keeps its key for the next try" {
   with_server(() => {
     expect writes().size >= 14
     for (method, pattern) in writes() {
-      good = with_key(props().good_call(method, pattern), "{method} {pattern}")
+      good = props().keyed("{method} {pattern}").good_call(method, pattern)
       others = ["junk", "null", "[]", "0", `""`, " ", "\{", `{}{}`, "dry_run=true", "\0"]
       check_refused(others.map(body => Call { ..good, body }))
 
@@ -129,7 +135,7 @@ test "every route takes its own query parameters and no others, and keeps its ke
   with_server(() => {
     expect routes().size >= 21
     for (method, pattern) in routes() {
-      good = with_key(props().good_call(method, pattern), "{method} {pattern}")
+      good = props().keyed("{method} {pattern}").good_call(method, pattern)
       var own = List<Text>()
       for (name, value) in [
         ("limit", "1"),
@@ -183,10 +189,10 @@ fn Props.calls_that_name(self, text: Str) -> List<Call> {
   booking = venue.booking(@host.id, cutoffs(10, 20, 30), text)
   asking = late(1, reason: text)
   [
-    coordinator().new_request("POST", "/people", person),
-    coordinator().new_request("POST", "/events", booking),
+    @cora.new_request("POST", "/people", person),
+    @cora.new_request("POST", "/events", booking),
     @host.client.new_request("POST", "{@closed}/guests/requests", asking),
-    coordinator().new_request("POST", "{@closed}/staff/requests", asking),
+    @cora.new_request("POST", "{@closed}/staff/requests", asking),
   ]
 }
 
@@ -199,11 +205,12 @@ test "a name or a reason may hold any character but a control character" {
     }
 
     // These are next to those ranges, or are invisible without being control characters.
-    welcome = scene.calls_that_name("a ~\u{a0}\u{ad}\u{200d}\u{200f}\u{2028}b")
+    welcome = "a ~\u{a0}\u{ad}\u{200d}\u{200f}\u{2028}b"
     for i, bad in scene.calls_that_name("a\n") {
       check_order(bad, bad.path.replace(scene.closed, "/events/:id"))
-      expect with_key(bad, "key {i}").send().status() == 400
-      expect with_key(welcome[i], "key {i}").send().status() == 201
+      keyed = scene.keyed("key {i}")
+      expect keyed.calls_that_name("a\n")[i].send().status() == 400
+      expect keyed.calls_that_name(welcome)[i].send().status() == 201
     }
   })
 }

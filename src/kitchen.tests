@@ -1,6 +1,7 @@
-import server/scenarios { TestClient, day, move_clock, wait }
+import server/scenarios { day, move_clock, wait }
 import ./venue {
-  add_person, ask, book, coordinator, cutoffs, day_at, late, refusal, revision, with_server,
+  pages, starting, add_person, ask, book, coordinator, cutoffs, day_at, late, refusal, revision,
+  with_server,
 }
 
 with scenarios
@@ -49,22 +50,17 @@ test "the kitchen is told when to serve, and when the numbers are final" {
   })
 }
 
-// Follows the cursor through pages of one event each.
-fn names_listed(client: TestClient, query: Str) -> List<Text> {
-  venue.pages(client, "totals", "limit=1&{query}").flat_map(page => page)
-}
-
 test "the kitchen lists the events in a range of dates" {
   with_server(() => {
     (ann, kit) = (add_person("ann", "host"), add_person("kit", "kitchen").client)
     for (name, starts) in [("c", 42), ("a", 40), ("b", 41), ("b", 41)] {
-      _ = book(ann, name, starts)
+      _ = book(ann, name, starting(day_at(starts)))
     }
 
-    expect names_listed(kit, "") == ["a", "b", "b", "c"]
-    expect names_listed(kit, "from={day_at(41)}") == ["b", "b", "c"]
-    expect names_listed(kit, "from={day_at(41)}&until={day_at(42)}") == ["b", "b"]
-    expect names_listed(kit, "from={day_at(42)}&until={day_at(40)}").is_empty()
+    expect pages(kit, "totals", "limit=1") == [["a"], ["b"], ["b"], ["c"]]
+    expect pages(kit, "totals", "limit=1&from={day_at(41)}") == [["b"], ["b"], ["c"]]
+    expect pages(kit, "totals", "limit=1&from={day_at(41)}&until={day_at(42)}") == [["b"], ["b"]]
+    expect pages(kit, "totals", "limit=1&from={day_at(42)}&until={day_at(40)}") == [[]]
     expect kit.get("/totals?from=soon").status() == 400
   })
 }

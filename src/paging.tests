@@ -1,6 +1,6 @@
 // The order of the lists of events, and their pages.
 import server/scenarios { kill, start }
-import ./venue { add_person, book, coordinator, cutoffs, day_at, pages, with_server }
+import ./venue { starting, add_person, book, coordinator, cutoffs, day_at, pages, with_server }
 
 with scenarios
 
@@ -15,7 +15,7 @@ test "each event is on one page, and a tie is listed in the order of booking" {
       (ann, "d", 41),
       (ann, "a", 40),
     ] {
-      _ = book(host, name, starts)
+      _ = book(host, name, starting(day_at(starts)))
     }
 
     expect pages(ann.client, "events", "limit=2") == [["a", "b"], ["d", "e"]]
@@ -53,8 +53,8 @@ test "a page has 50 events, unless the caller asks for 1 to 200" {
 test "the lists follow an event whose start moves, and drop one that's removed" {
   with_server(() => {
     (ann, kit) = (add_person("ann", "host"), add_person("kit", "kitchen").client)
-    (a, b) = (book(ann, "a", starts: 40), book(ann, "b", starts: 41))
-    (_, d) = (book(ann, "c", starts: 42), book(ann, "d", starts: 43))
+    (a, b) = (book(ann, "a", starting(day_at(40))), book(ann, "b", starting(day_at(41))))
+    (_, d) = (book(ann, "c", starting(day_at(42))), book(ann, "d", starting(day_at(43))))
     expect coordinator().put("{a}/schedule", cutoffs(10, 20, 30, starts: 45)).status() == 200
     expect coordinator().put("{d}/schedule", cutoffs(10, 20, 30, starts: 35)).status() == 200
     expect coordinator().delete(b).status() == 204
@@ -78,8 +78,8 @@ test "the lists follow an event whose start moves, and drop one that's removed" 
 test "a page carries on from a cursor whose event is gone" {
   with_server(() => {
     ann = add_person("ann", "host")
-    (_, b) = (book(ann, "a", starts: 40), book(ann, "b", starts: 41))
-    _ = book(ann, "c", starts: 42)
+    (_, b) = (book(ann, "a", starting(day_at(40))), book(ann, "b", starting(day_at(41))))
+    _ = book(ann, "c", starting(day_at(42)))
     cursor = ann.client.get("/events?limit=2").text_at("next")
     expect coordinator().delete(b).status() == 204
 

@@ -1,33 +1,19 @@
 // Postponing a banquet. The owner's cases come first, and each goes on from the one before.
-import json
 import tasks
 import server/scenarios { anonymous, day, set_disk_fault, wait, Reply, TestClient, kill, start }
 import ./venue {
-  add_person, book, coordinator, cutoffs, late, pages, postpone, refusal, revision, with_server,
+  dates, with_key, add_person, book, coordinator, cutoffs, late, pages, postpone, refusal, revision,
+  with_server,
 }
 
 with scenarios
-
-// A schedule as it's shown, with cutoffs at 12:00 and a start at 18:00.
-fn dates(year: Int, guarantee: Str, count: Str, diets: Str, starts: Str) -> Text {
-  json.object()
-    .put("guarantee_at", "{year}-{guarantee}T12:00:00.000Z")
-    .put("count_closes_at", "{year}-{count}T12:00:00.000Z")
-    .put("diets_close_at", "{year}-{diets}T12:00:00.000Z")
-    .put("starts_at", "{year}-{starts}T18:00:00.000Z")
-    .finish()
-}
-
-fn book_on(host: venue.Member, name: Str, schedule: Str) -> Text {
-  "/events/{venue.try_booking(host.id, schedule, name).text_at("id")}"
-}
 
 data Gala { path: Text, supper: Text, ann: venue.Member, cora: TestClient, kit: TestClient }
 
 fn gala() -> Gala {
   (ann, bob, cora) = (add_person("ann", "host"), add_person("bob", "host"), coordinator())
-  path = book_on(ann, "Gala", dates(2040, "05-01", "05-08", "05-12", "05-15"))
-  supper = book_on(bob, "Supper", dates(2040, "05-01", "05-08", "05-12", "05-20"))
+  path = book(ann, "Gala", dates(2040, "05-01", "05-08", "05-12", "05-15"))
+  supper = book(bob, "Supper", dates(2040, "05-01", "05-08", "05-12", "05-20"))
   _ = ann.client.put("{path}/guests", revision(90, 10))
   _ = cora.put("{path}/staff", revision(8))
   Gala { path, supper, ann, cora, kit: add_person("kit", "kitchen").client }
@@ -75,7 +61,7 @@ fn Gala.check_refusals(self) {
 
 // Case 4.
 fn Gala.repeat_under_a_key(self) {
-  keyed = @cora.with_header("idempotency-key", "storm")
+  keyed = with_key(@cora, "storm")
   (first, second) = (postpone(keyed, @path, 1), postpone(keyed, @path, 1))
   expect first.status() == 200 and second.status() == 200 and second.body == first.body
   expect refusal(postpone(keyed, @path, 2)) == "409 key_reused"
@@ -96,7 +82,7 @@ fn Gala.put_off_a_year(self) {
 // Case 6.
 fn reach_the_last_day(host: venue.Member) {
   booked = dates(9999, "12-01", "12-02", "12-03", "12-30")
-  path = book_on(host, "Finale", booked)
+  path = book(host, "Finale", booked)
   expect refusal(postpone(coordinator(), path, 2)) == "422 too_far_ahead"
   expect coordinator().get(path).json_at("schedule") == booked
 
@@ -164,7 +150,7 @@ test "a banquet that has started is refused after the usual checks, and without 
   with_server(() => {
     event = book(add_person("ann", "host"))
     wait(41 * day)
-    keyed = coordinator().with_header("idempotency-key", "storm")
+    keyed = with_key(coordinator(), "storm")
     expect postpone(anonymous(), event, 7).status() == 401
     expect postpone(keyed, event, 0).status() == 400
     expect refusal(postpone(keyed, event, 7)) == "409 already_started"
@@ -175,12 +161,16 @@ test "a banquet that has started is refused after the usual checks, and without 
   })
 }
 
+fn schedule_in_9999(starts: Str) -> Text {
+  noons = ["01", "02", "03"].map(date => "9999-12-{date}T12:00:00Z")
+  venue.schedule_of(noons[0], noons[1], noons[2], "9999-{starts}")
+}
+
 test "a postponement may reach the last moment of the year 9999, but not the next" {
   with_server(() => {
     ann = add_person("ann", "host")
-    usual = dates(9999, "12-01", "12-02", "12-03", "12-30")
-    last = book_on(ann, "Last", usual.replace("30T18:00:00.000", "30T23:59:59.999999"))
-    next = book_on(ann, "Next", usual.replace("30T18", "31T00"))
+    last = book(ann, "Last", schedule_in_9999("12-30T23:59:59.999999Z"))
+    next = book(ann, "Next", schedule_in_9999("12-31T00:00:00Z"))
     moved = postpone(coordinator(), last, 1)
     expect moved.text_at("schedule.starts_at") == "9999-12-31T23:59:59.999999Z"
     expect refusal(postpone(coordinator(), next, 1)) == "422 too_far_ahead"

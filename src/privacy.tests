@@ -3,8 +3,8 @@
 import server/scenarios { Reply, TestClient, day, wait }
 import server/two_worlds
 import ./venue {
-  Member, add_person, ask, book, close_now, coordinator, cutoffs, late, revision, try_booking,
-  with_server,
+  day_at, starting, Member, add_person, ask, book, close_now, coordinator, cutoffs, late, revision,
+  try_booking, with_server,
 }
 
 with scenarios
@@ -18,7 +18,7 @@ test "a host can't tell that another has an event" {
   set_time_limit(5m)
   two_worlds.run(with_server, worlds => {
     (ann, bo) = (add_person("ann", "host"), add_person("bo", "host"))
-    try_asking(bo.client, book(bo, "Supper", starts: 39))
+    try_asking(bo.client, book(bo, "Supper", starting(day_at(39))))
     _ = worlds.secretly(
       owner: ann.client,
       outsiders: [bo.client],
@@ -26,7 +26,7 @@ test "a host can't tell that another has an event" {
     )
 
     // Ann's event falls between Bo's, where it could shorten a page or move a cursor.
-    _ = book(bo, "Wedding", starts: 41)
+    _ = book(bo, "Wedding", starting(day_at(41)))
     worlds.also_get(["/events?limit=1", "/events?limit=2"])
   })
 }

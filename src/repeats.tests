@@ -1,16 +1,12 @@
 // Writes that are sent again under the same Idempotency-Key.
 import tasks
-import server/scenarios { TestClient, as_user, day, power_loss, start, wait }
+import server/scenarios { as_user, day, power_loss, start, wait }
 import ./venue {
-  add_person, ask, book, booking, coordinator, cutoffs, late, postpone, refusal, revision,
+  with_key, add_person, ask, book, booking, coordinator, cutoffs, late, postpone, refusal, revision,
   with_server,
 }
 
 with scenarios
-
-fn with_key(client: TestClient, key: Str = "key") -> TestClient {
-  client.with_header("idempotency-key", key)
-}
 
 test "a repeated revision doesn't undo a later one, even after a power failure" {
   with_server(() => {

@@ -1,8 +1,8 @@
 // The owner's cases for slips that have to be refused. Each goes on from the one before.
 import server/scenarios { Reply, TestClient, anonymous, day, wait }
 import ./venue {
-  add_person, ask, book, coordinator, cutoffs, day_at, late, postpone, refusal, revision,
-  with_server,
+  starting, with_key, add_person, ask, book, coordinator, cutoffs, day_at, late, postpone, refusal,
+  revision, with_server,
 }
 
 with scenarios
@@ -22,7 +22,8 @@ data Hall {
 fn hall() -> Hall {
   (ann, bob, kit) =
     (add_person("ann", "host"), add_person("bob", "host"), add_person("kit", "kitchen"))
-  (gala, lunch) = (book(ann, "Gala", starts: 36), book(ann, "Lunch", starts: 34))
+  (gala, lunch) =
+    (book(ann, "Gala", starting(day_at(36))), book(ann, "Lunch", starting(day_at(34))))
   for event in [gala, lunch] { _ = ann.client.put("{event}/guests", revision(100)) }
   supper = venue.try_booking(bob.id, cutoffs(50, 60, 70, starts: 80), "Supper").text_at("id")
   wait(35 * day)
@@ -36,7 +37,7 @@ fn Hall.is_pending(self, request: Str) -> Bool { @cora.get(request).text_at("sta
 // Case 1.
 fn Hall.approve_only_in_full(self) {
   request = ask(@ann.client, @gala, "guests", late(10))
-  keyed = @cora.with_header("idempotency-key", "ten more")
+  keyed = with_key(@cora, "ten more")
   for (query, body) in [("", `{"count_change": 2}`), ("", "junk"), ("?count_change=2", "")] {
     expect keyed.post("{request}/approve{query}", body).status() == 400
     expect @is_pending(request) and @billable(@gala) == 100
@@ -71,9 +72,6 @@ fn Hall.coming(self) -> List<(Text, Int)> {
     (reply.text_at("totals.{i}.name"), reply.int_at("totals.{i}.total_meals"))
   })
 }
-
-// The cutoffs of Ann's events, with this start.
-fn starting(at: Moment) -> Text { cutoffs(10, 20, 30).replace("{day_at(40)}", "{at}") }
 
 // Case 3.
 fn Hall.keep_the_start_ahead(self) {

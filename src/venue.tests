@@ -1,5 +1,5 @@
 // Helpers for the scenes, which run the real server on a simulated network, disk and clock.
-import json
+import json { Json }
 import time
 import server/scenarios { Reply, TestClient, as_user, wait }
 import ./main
@@ -29,6 +29,10 @@ pub fn add_person(name: Str, role: Str) -> Member {
   Member { id: reply.text_at("id"), client: as_user(name).with_login(reply) }
 }
 
+pub fn with_key(client: TestClient, key: Str = "key") -> TestClient {
+  client.with_header("idempotency-key", key)
+}
+
 // A refusal's status and code, as in "409 count_closed".
 pub fn refusal(reply: Reply) -> Text { "{reply.status()} {reply.text_at("error")}" }
 
@@ -37,15 +41,36 @@ pub fn day_at(day: Int) -> Moment {
   (time.parse("2027-03-01T10:00:00Z") else panic("it's a time")) + 24h * day
 }
 
-// A schedule whose cutoffs fall on these days, as JSON.
-pub fn cutoffs(guarantee: Int, count: Int, diets: Int, starts: Int = 40) -> Text {
+// A schedule as JSON. Each time is a Moment, or text that's sent just as it's written.
+pub fn schedule_of(
+  guarantee: any Json,
+  count: any Json,
+  diets: any Json,
+  starts: any Json,
+) -> Text {
   json.object()
-    .put("guarantee_at", day_at(guarantee))
-    .put("count_closes_at", day_at(count))
-    .put("diets_close_at", day_at(diets))
-    .put("starts_at", day_at(starts))
+    .put("guarantee_at", guarantee)
+    .put("count_closes_at", count)
+    .put("diets_close_at", diets)
+    .put("starts_at", starts)
     .finish()
 }
+
+// A schedule whose cutoffs fall on these days.
+pub fn cutoffs(guarantee: Int, count: Int, diets: Int, starts: Int = 40) -> Text {
+  schedule_of(day_at(guarantee), day_at(count), day_at(diets), day_at(starts))
+}
+
+// A schedule whose cutoffs fall on these dates at 12:00, and its start at 18:00.
+pub fn dates(year: Int, guarantee: Str, count: Str, diets: Str, starts: Str) -> Text {
+  noons = [guarantee, count, diets].map(date => "{year}-{date}T12:00:00.000Z")
+  schedule_of(noons[0], noons[1], noons[2], "{year}-{starts}T18:00:00.000Z")
+}
+
+// The usual schedule, with another start.
+pub fn starting(at: any Json) -> Text { schedule_of(day_at(10), day_at(20), day_at(30), at) }
+
+const usual_schedule = cutoffs(10, 20, 30)
 
 // The body of a booking.
 pub fn booking(host_id: Str, schedule: Str, name: Str = "Gala") -> Text {
@@ -56,9 +81,10 @@ pub fn try_booking(host_id: Str, schedule: Str, name: Str = "Gala") -> Reply {
   coordinator().post("/events", booking(host_id, schedule, name))
 }
 
-// Books an event whose cutoffs are on days 10, 20 and 30, and returns its path.
-pub fn book(host: Member, name: Str = "Gala", starts: Int = 40) -> Text {
-  reply = try_booking(host.id, cutoffs(10, 20, 30, starts), name)
+// Books an event, and returns its path. Usually its cutoffs are on days 10, 20 and 30, and it
+// starts on day 40.
+pub fn book(host: Member, name: Str = "Gala", schedule: Str = usual_schedule) -> Text {
+  reply = try_booking(host.id, schedule, name)
   expect reply.status() == 201
   "/events/{reply.text_at("id")}"
 }
@@ -66,12 +92,8 @@ pub fn book(host: Member, name: Str = "Gala", starts: Int = 40) -> Text {
 // Brings an event's cutoffs forward, and waits the few seconds until they've all passed.
 pub fn close_now(event: Str) {
   now = Clock.now()
-  schedule = json.object()
-    .put("guarantee_at", now + 1s)
-    .put("count_closes_at", now + 2s)
-    .put("diets_close_at", now + 3s)
-    .put("starts_at", day_at(40))
-  expect coordinator().put("{event}/schedule", schedule.finish()).status() == 200
+  soon = schedule_of(now + 1s, now + 2s, now + 3s, day_at(40))
+  expect coordinator().put("{event}/schedule", soon).status() == 200
   wait(5s)
 }
 
