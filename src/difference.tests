@@ -1,8 +1,9 @@
+import ./samples { party }
+
 // What becomes of 7 standard meals and 3 vegan ones.
 fn meals_after(changes: MealChanges) -> Meals? {
-  party = meals.party_of(10, Meals { standard: 7, vegan: 3 }) else panic("they add up")
   difference = difference_of(changes.total(), changes) else panic("they add up")
-  difference.added_to(party)?.meals
+  difference.added_to(party(7, 3))?.meals
 }
 
 expect difference_of(2, MealChanges { standard: 1 }) is none

@@ -1,6 +1,4 @@
-import ./meals { Meals }
-
-fn hour(number: Int) -> Moment { Moment.epoch() + 1h * number }
+import ./samples { change, hour, party }
 
 fn cutoffs(guarantee: Int, count: Int, diets: Int) -> Schedule {
   Schedule {
@@ -9,15 +7,6 @@ fn cutoffs(guarantee: Int, count: Int, diets: Int) -> Schedule {
     diets_close_at: hour(diets),
     starts_at: hour(diets + 1),
   }
-}
-
-fn party(standard: Count, vegan: Count = 0) -> Party {
-  meals.party_of(standard + vegan, Meals { standard, vegan }) else panic("they add up")
-}
-
-fn change(standard: Int, vegan: Int = 0) -> Difference {
-  difference.difference_of(standard + vegan, MealChanges { standard, vegan })
-    else panic("they add up")
 }
 
 // It has 100 guests, and cutoffs at hours 10, 20 and 30.

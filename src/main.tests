@@ -2,8 +2,10 @@
 import tasks
 import server/access_test { Customer }
 import server/request_search
-import server/scenarios { becomes_true, move_clock, set_disk_fault, wait }
-import ./venue { add_person, ask, book, coordinator, cutoffs, day_at, late, revision, with_server }
+import server/scenarios { Reply, becomes_true, move_clock, set_disk_fault, wait }
+import ./venue {
+  Member, add_person, ask, book, coordinator, cutoffs, day_at, late, revision, with_server,
+}
 
 with scenarios
 
@@ -72,47 +74,52 @@ test "revisions that arrive together are each applied whole" {
   })
 }
 
+// `replies` has the write's reply, and then those to two reads of the event after its cutoff.
+// `saved` is a read once everything has settled.
+data Race { replies: List<Reply>, saved: Reply }
+
+// Books an event with 100 guests, and sends a write just before or just after its first cutoff. The
+// write is saved slowly, so a read can come after the cutoff and before the write is on disk.
+fn race_first_cutoff(write: concurrent fn(Member, Str) -> Reply) -> Race {
+  host = add_person("ann", "host")
+  event = book(host)
+  _ = host.client.put("{event}/guests", revision(100))
+
+  // Moving the clock is quicker to simulate than ten days are. The wait lets the job that saves
+  // cutoffs notice it, and leaves a second to go.
+  move_clock(day_at(10) - Clock.now() - 5s)
+  wait(4s)
+
+  sent_after = each(900ms, 1100ms)
+  set_disk_fault(:slow(300ms))
+  replies = simulate(only: [], () => tasks.map_index(3, i => {
+    wait(if i == 0 { sent_after } else { 1050ms * i })
+    if i == 0 { write(host, event) } else { host.client.get(event) }
+  }))
+
+  wait(5s)
+  Race { replies, saved: host.client.get(event) }
+}
+
 test "when a reduction races the first cutoff, everyone is told the same guarantee" {
   with_server(() => {
-    ann = add_person("ann", "host")
-    event = book(ann)
-    _ = ann.client.put("{event}/guests", revision(100))
-    wait(day_at(10) - Clock.now() - 1s)
+    Race { replies, saved } =
+      race_first_cutoff((host, event) => host.client.put("{event}/guests", revision(80)))
 
-    // The reduction is saved slowly, so a read can come after the cutoff and before it's on disk.
-    sent_after = each(900ms, 1100ms)
-    set_disk_fault(:slow(300ms))
-    replies = simulate(only: [], () => tasks.map_index(3, i => {
-      wait(if i == 0 { sent_after } else { 1050ms * i })
-      if i == 0 { ann.client.put("{event}/guests", revision(80)) } else { ann.client.get(event) }
-    }))
-
-    wait(1m)
     guarantee = if replies[0].text_at("stage") == "open" { "80" } else { "100" }
-    expect ann.client.get(event).json_at("guarantee") == guarantee
+    expect saved.json_at("guarantee") == guarantee
     expect replies.all(reply => ["null", guarantee].has(reply.json_at("guarantee")))
   })
 }
 
 test "when a new schedule or a removal races the first cutoff, a guarantee that was seen stays" {
   with_server(() => {
-    ann = add_person("ann", "host")
-    event = book(ann)
-    _ = ann.client.put("{event}/guests", revision(100))
-    move_clock(day_at(10) - Clock.now() - 5s)
-    wait(4s)
-
-    (is_removal, sent_after) = (each(false, true), each(900ms, 1100ms))
-    set_disk_fault(:slow(300ms))
-    replies = simulate(only: [], () => tasks.map_index(3, i => {
-      wait(if i == 0 { sent_after } else { 1050ms * i })
-      if i > 0 { return ann.client.get(event) }
+    is_removal = each(false, true)
+    Race { replies, saved } = race_first_cutoff((_, event) => {
       if is_removal { return coordinator().delete(event) }
       coordinator().put("{event}/schedule", cutoffs(15, 20, 30))
-    }))
+    })
 
-    wait(5s)
-    saved = ann.client.get(event)
     if replies[0].status() == 409 {
       expect saved.int_at("guarantee") == 100
     } else {
@@ -125,21 +132,9 @@ test "when a new schedule or a removal races the first cutoff, a guarantee that 
 
 test "when a postponement races the first cutoff, the start moves and a guarantee that was seen stays" {
   with_server(() => {
-    ann = add_person("ann", "host")
-    event = book(ann)
-    _ = ann.client.put("{event}/guests", revision(100))
-    move_clock(day_at(10) - Clock.now() - 5s)
-    wait(4s)
+    Race { replies, saved } =
+      race_first_cutoff((_, event) => venue.postpone(coordinator(), event, 5))
 
-    sent_after = each(900ms, 1100ms)
-    set_disk_fault(:slow(300ms))
-    replies = simulate(only: [], () => tasks.map_index(3, i => {
-      wait(if i == 0 { sent_after } else { 1050ms * i })
-      if i == 0 { venue.postpone(coordinator(), event, 5) } else { ann.client.get(event) }
-    }))
-
-    wait(5s)
-    saved = ann.client.get(event)
     (first, guarantee) = if replies[0].text_at("stage") == "open" {
       (15, "null")
     } else {

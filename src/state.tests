@@ -1,15 +1,8 @@
 // These tests break each rule in `State.rules` on purpose. The routes never do, so nothing else
 // would notice if a rule were weakened.
-import ./difference { Difference, MealChanges }
 import ./event as banquet { LateChange, Part }
-import ./meals { Count, Meals, Party }
+import ./samples { change, hour, party }
 import ./schedule { Schedule }
-
-fn hour(number: Int) -> Moment { Moment.epoch() + 1h * number }
-
-fn party(standard: Count, vegan: Count = 0) -> Party {
-  meals.party_of(standard + vegan, Meals { standard, vegan }) else panic("they add up")
-}
 
 // An event with nobody in it, whose cutoffs are at this hour, and at hours 20 and 30.
 fn empty_gala(guarantee_hour: Int = 10) -> Event {
@@ -213,11 +206,6 @@ test "no start is set in the past, but an event that has started still works" {
   expect broken_by_saving("cora", 34, sooner.at(hour(34))) == ""
   expect broken_by_saving("cora", each(35, 36, 50), sooner.at(hour(35))).contains("no start")
   expect broken_by_replacing(sooner, "cora", 50, sooner.at(hour(50))) == ""
-}
-
-fn change(standard: Int, vegan: Int = 0) -> Difference {
-  changes = MealChanges { standard, vegan }
-  difference.difference_of(standard + vegan, changes) else panic("they add up")
 }
 
 // A pending request for two more standard meals.
