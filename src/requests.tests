@@ -1,21 +1,14 @@
+// Making late requests, and reading them. settling.tests has what becomes of them.
 import tasks
 import server/scenarios { TestClient, day, kill, move_clock, start, wait }
-import ./venue { Member, add_person, ask, coordinator, late, refusal, revision, with_server }
+import ./venue { add_person, ask, book_and_fill, coordinator, late, refusal, with_server }
 
 with scenarios
-
-// Books an event with 100 guests, of whom 10 are vegan, and 8 staff plates.
-fn gala(host: Member) -> Text {
-  event = venue.book(host)
-  expect host.client.put("{event}/guests", revision(90, 10)).status() == 200
-  expect coordinator().put("{event}/staff", revision(8)).status() == 200
-  event
-}
 
 test "a request is recorded as pending, and changes nothing else" {
   with_server(() => {
     ann = add_person("ann", "host")
-    event = gala(ann)
+    event = book_and_fill(ann)
     wait(31 * day)
     before = (ann.client.get(event).body, coordinator().get("{event}/totals").body)
 
@@ -35,10 +28,22 @@ test "a request is recorded as pending, and changes nothing else" {
   })
 }
 
+test "while only the count is closed, a request for diets or for staff isn't late" {
+  with_server(() => {
+    ann = add_person("ann", "host")
+    event = book_and_fill(ann)
+    wait(21 * day)
+    mismatch = `{"count_change":2,"meal_changes":{"standard":1},"reason":"Cousins"}`
+    expect refusal(ann.client.post("{event}/guests/requests", mismatch)) == "422 meals_mismatch"
+    expect refusal(ann.client.post("{event}/guests/requests", late(-1, 1))) == "409 not_late"
+    expect refusal(coordinator().post("{event}/staff/requests", late(1))) == "409 not_late"
+  })
+}
+
 test "a request gets the first refusal that applies" {
   with_server(() => {
     (ann, bo) = (add_person("ann", "host"), add_person("bo", "host"))
-    event = gala(ann)
+    event = book_and_fill(ann)
     path = "{event}/guests/requests"
     mismatch = `{"count_change":2,"meal_changes":{"vegan":-11},"reason":"Cousins"}`
     expect bo.client.post(path, mismatch).status() == 404
@@ -58,7 +63,7 @@ test "a request gets the first refusal that applies" {
 test "a malformed request gets 400" {
   with_server(() => {
     ann = add_person("ann", "host")
-    event = gala(ann)
+    event = book_and_fill(ann)
     wait(31 * day)
     for body in [
       late(1_000_001, -1),
@@ -83,7 +88,7 @@ test "a malformed request gets 400" {
 test "a request saves its cutoff, so setting the clock back doesn't reopen the event" {
   with_server(() => {
     ann = add_person("ann", "host")
-    event = gala(ann)
+    event = book_and_fill(ann)
 
     // No time passes, so the job that saves cutoffs doesn't run.
     move_clock(21 * day)
@@ -96,84 +101,52 @@ test "a request saves its cutoff, so setting the clock back doesn't reopen the e
   })
 }
 
-test "a request is declined or withdrawn once, and that changes nothing else" {
+test "a request is hidden from every host who didn't make it" {
   with_server(() => {
-    ann = add_person("ann", "host")
-    event = gala(ann)
-    wait(21 * day)
-    before = ann.client.get(event).body
-
-    for (client, verb, status, by) in [
-      (coordinator("dan"), "decline", "declined", `"dan"`),
-      (ann.client, "withdraw", "withdrawn", "null"),
-    ] {
-      path = ask(ann.client, event, "guests", late(2))
-      wait(1h)
-      settled = client.post("{path}/{verb}", "")
-      expect settled.status() == 200 and settled.text_at("status") == status
-      expect settled.json_at("settled_by") == by
-      expect settled.is_time_near("settled_at", 0s) and settled.is_time_near("asked_at", -1h)
-
-      expect refusal(coordinator().post("{path}/approve", "")) == "409 not_pending"
-      expect refusal(coordinator().post("{path}/decline", "")) == "409 not_pending"
-      expect refusal(ann.client.post("{path}/withdraw", "")) == "409 not_pending"
-      expect ann.client.get(path).body == settled.body
+    (ann, bo, cora) = (add_person("ann", "host"), add_person("bo", "host").client, coordinator())
+    event = book_and_fill(ann)
+    wait(31 * day)
+    (anns, coras) = (ask(ann.client, event, "guests", late(2)), ask(cora, event, "staff", late(1)))
+    if each(false, true) {
+      for path in [anns, coras] { expect cora.post("{path}/approve", "").status() == 200 }
     }
 
-    expect ann.client.get(event).body == before
-  })
-}
+    for query in ["", "event={event.trim_prefix("/events/")}"] {
+      listed = [cora, ann.client, bo].map(it => it.get("/requests?{query}").int_at("requests.size"))
+      expect listed == [2, 1, 0]
+    }
 
-test "an approval changes its own part once, and the bill but not the guarantee" {
-  with_server(() => {
-    ann = add_person("ann", "host")
-    event = gala(ann)
-    wait(41 * day)
-    for (client, part, body, expected) in [
-      (ann.client, "guests", late(1, 2), (103, 12, 8, 103)),
-      (coordinator(), "staff", late(-3), (103, 12, 5, 103)),
-      (ann.client, "guests", late(-91, -12), (0, 0, 5, 100)),
-    ] {
-      path = ask(client, event, part, body)
-      approved = coordinator().post("{path}/approve", "")
-      expect approved.text_at("status") == "approved" and approved.text_at("settled_by") == "cora"
-      expect refusal(coordinator("dan").post("{path}/approve", "")) == "409 not_pending"
-      expect refusal(coordinator("dan").post("{path}/decline", "")) == "409 not_pending"
-
-      saved = ann.client.get(event)
-      (guests, vegans) = (saved.int_at("guests.count"), saved.int_at("guests.meals.vegan"))
-      expect (guests, vegans, saved.int_at("staff.count"), saved.int_at("billable_guests"))
-        == expected
-      expect saved.int_at("guarantee") == 100 and saved.text_at("stage") == "diets_closed"
+    expect refusal(bo.post("{event}/guests/requests", late(1))) == "404 not_found"
+    for (client, hidden) in [(bo, anns), (ann.client, coras)] {
+      expect client.get(hidden).status() == 404
+      expect client.post("{hidden}/withdraw", "").status() == 404
     }
   })
 }
 
-test "a request that no longer fits stays pending, and can be approved once it fits again" {
+test "each route for requests refuses the roles that it isn't for" {
   with_server(() => {
-    ann = add_person("ann", "host")
-    event = gala(ann)
-    wait(21 * day)
-    (fewer, most) = (
-      ask(ann.client, event, "guests", late(0, -10)),
-      ask(ann.client, event, "guests", late(999_900)),
-    )
-    one_more = ask(ann.client, event, "guests", late(1))
-    expect coordinator().post("{one_more}/approve", "").status() == 200
-    before = ann.client.put("{event}/guests", revision(92, 9)).body
-
-    for path in [fewer, most] {
-      expect refusal(coordinator().post("{path}/approve", "")) == "409 does_not_fit"
-      expect ann.client.get(path).text_at("status") == "pending"
+    (host, kit) = (add_person("ann", "host"), add_person("kit", "kitchen").client)
+    (ann, cora, event) = (host.client, coordinator(), book_and_fill(host))
+    wait(31 * day)
+    (anns, coras) = (ask(ann, event, "guests", late(2)), ask(cora, event, "staff", late(1)))
+    if each(false, true) {
+      for path in [anns, coras] { expect cora.post("{path}/approve", "").status() == 200 }
     }
 
-    expect ann.client.get(event).body == before
-    expect ann.client.put("{event}/guests", revision(91, 10)).status() == 200
-    for path in [fewer, most] {
-      expect coordinator().post("{path}/approve", "").status() == 200
+    for (clients, path, body) in [
+      ([ann, kit], "{anns}/approve", ""),
+      ([ann, kit], "{anns}/decline", ""),
+      ([ann, kit], "{event}/staff/requests", late(1)),
+      ([cora, kit], "{coras}/withdraw", ""),
+      ([cora, kit], "{event}/guests/requests", late(1)),
+    ] {
+      for client in clients { expect refusal(client.post(path, body)) == "403 wrong_role" }
     }
 
-    expect ann.client.get(event).int_at("guests.count") == 999_991
+    for path in ["/requests", anns, "/requests/nothing"] {
+      expect refusal(kit.get(path)) == "403 wrong_role"
+    }
   })
 }
 
@@ -184,7 +157,7 @@ fn reasons(client: TestClient, query: Str) -> List<List<Text>> {
 test "requests are listed oldest first, by asker, status and event" {
   with_server(() => {
     (ann, bo, cora) = (add_person("ann", "host"), add_person("bo", "host"), coordinator())
-    (first, second, bos) = (gala(ann), gala(ann), gala(bo))
+    (first, second, bos) = (book_and_fill(ann), book_and_fill(ann), book_and_fill(bo))
     wait(31 * day)
     paths = [
       (ann.client, second, "guests", "a"),
@@ -241,7 +214,7 @@ test "requests are listed oldest first, by asker, status and event" {
 test "the queue carries on from a cursor whose request has been settled" {
   with_server(() => {
     ann = add_person("ann", "host")
-    event = gala(ann)
+    event = book_and_fill(ann)
     wait(21 * day)
     paths = List.filled_by(51, i => ask(ann.client, event, "guests", late(1, reason: "{i}")))
     page = coordinator().get("/requests?status=pending")
@@ -253,65 +226,26 @@ test "the queue carries on from a cursor whose request has been settled" {
   })
 }
 
-test "of approvals that arrive together, each counts once, and only while it fits" {
+test "the limit of 100 requests counts those that are settled, and each part by itself" {
   with_server(() => {
-    ann = add_person("ann", "host")
-    event = gala(ann)
-    venue.close_now(event)
-    paths = List.filled_by(2, _ => ask(ann.client, event, "guests", late(0, -6)))
-    replies = simulate(only: [], () => tasks.map_index(4, i => {
-      coordinator(if i < 2 { "cora" } else { "dan" }).post("{paths[i % 2]}/approve", "")
-    }))
+    (ann, cora) = (add_person("ann", "host"), coordinator())
+    event = book_and_fill(ann)
+    wait(31 * day)
+    _ = ask(cora, event, "staff", late(1))
+    settlings = [(cora, "approve"), (cora, "decline"), (ann.client, "withdraw")]
+    for i in 0..100 {
+      (client, verb) = settlings[i % 3]
+      expect client.post("{ask(ann.client, event, "guests", late(1))}/{verb}", "").status() == 200
+    }
 
-    refusals = replies.filter(reply => reply.status() != 200).map(reply => refusal(reply))
-    expect refusals.sorted() == ["409 does_not_fit", "409 does_not_fit", "409 not_pending"]
-    sheet = coordinator().get("{event}/totals")
-    expect sheet.int_at("meals.vegan") == 4 and sheet.int_at("late_changes.size") == 1
-  })
-}
-
-test "of an approval, a decline and a withdrawal that arrive together, just one counts" {
-  with_server(() => {
-    ann = add_person("ann", "host")
-    event = venue.book(ann)
-    move_clock(21 * day)
-    path = ask(ann.client, event, "guests", late(2))
-    replies = simulate(only: [], () => tasks.map_index(3, i => match i {
-      0 => coordinator().post("{path}/approve", "")
-      1 => coordinator("dan").post("{path}/decline", "")
-      else => ann.client.post("{path}/withdraw", "")
-    }))
-
-    saved = ann.client.get(path).body
-    expect replies.count(reply => reply.status() == 200) == 1
-    expect replies.all(reply => reply.body == saved or refusal(reply) == "409 not_pending")
-    expect ann.client.get(event).int_at("guests.count")
-      == if replies[0].status() == 200 { 2 } else { 0 }
-  })
-}
-
-test "a revision that races an approval doesn't undo it" {
-  with_server(() => {
-    ann = add_person("ann", "host")
-    event = gala(ann)
-    move_clock(21 * day)
-    path = ask(ann.client, event, "guests", late(2))
-    replies = simulate(only: [], () => tasks.map_index(2, i => {
-      if i == 0 { return coordinator().post("{path}/approve", "") }
-      ann.client.put("{event}/guests", revision(80, 20))
-    }))
-
-    is_revised = replies[1].status() == 200
-    expect replies[0].status() == 200 and (is_revised or refusal(replies[1]) == "409 count_closed")
-    saved = ann.client.get(event)
-    expect saved.int_at("guests.count") == 102
-    expect saved.int_at("guests.meals.vegan") == if is_revised { 20 } else { 10 }
+    expect refusal(ann.client.post("{event}/guests/requests", late(1))) == "409 too_many_requests"
+    _ = ask(cora, event, "staff", late(1))
   })
 }
 
 test "of requests that arrive together, only one takes the last place" {
   with_server(() => {
-    event = gala(add_person("ann", "host"))
+    event = book_and_fill(add_person("ann", "host"))
     venue.close_now(event)
     for _ in 0..99 { _ = ask(coordinator(), event, "staff", late(1)) }
     replies = simulate(only: [], () => {

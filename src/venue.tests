@@ -89,6 +89,14 @@ pub fn book(host: Member, name: Str = "Gala", schedule: Str = usual_schedule) ->
   "/events/{reply.text_at("id")}"
 }
 
+// Books an event with 100 guests, of whom 10 are vegan, and 8 staff plates.
+pub fn book_and_fill(host: Member, schedule: Str = usual_schedule) -> Text {
+  event = book(host, "Gala", schedule)
+  expect host.client.put("{event}/guests", revision(90, 10)).status() == 200
+  expect coordinator().put("{event}/staff", revision(8)).status() == 200
+  event
+}
+
 // Brings an event's cutoffs forward, and waits the few seconds until they've all passed.
 pub fn close_now(event: Str) {
   now = Clock.now()
