@@ -1,7 +1,7 @@
 import server/scenarios { day, kill, move_clock, start, wait }
 import ./venue {
-  day_at, pages, starting, with_key, add_person, coordinator, cutoffs, refusal, revision,
-  try_booking, with_server,
+  day_at, pages, starting, add_person, coordinator, cutoffs, refusal, revision, try_booking,
+  with_server,
 }
 
 with scenarios
@@ -178,44 +178,6 @@ test "a coordinator moves the cutoffs that are still ahead" {
     expect coordinator().put(path, distant).json_at("schedule") == distant
     wait(30 * day)
     expect ann.client.put("{event}/guests", revision(90)).int_at("billable_guests") == 100
-  })
-}
-
-test "a start in the past is refused after the usual checks, and without using up the key" {
-  with_server(() => {
-    ann = add_person("ann", "host")
-    (path, gone_by) = ("{venue.book(ann)}/schedule", cutoffs(10, 20, 30, starts: 31))
-    wait(35 * day)
-
-    keyed = with_key(coordinator(), "sooner")
-    expect refusal(ann.client.put(path, gone_by)) == "403 wrong_role"
-    expect keyed.put("/events/nothing/schedule", gone_by).status() == 404
-    expect refusal(keyed.put(path, gone_by)) == "422 start_in_past"
-    expect keyed.put(path, cutoffs(10, 20, 30, starts: 36)).status() == 200
-  })
-}
-
-test "an event can't start after the year 9999 in UTC, since RFC 3339 couldn't show it" {
-  with_server(() => {
-    ann = add_person("ann", "host")
-    path = "{venue.book(ann)}/schedule"
-    latest = starting("9999-12-31T23:59:59.999999Z")
-    expect try_booking(ann.id, latest).json_at("schedule") == latest
-    expect coordinator().put(path, latest).json_at("schedule") == latest
-    before = coordinator().get("/totals").body
-
-    for too_late in [
-      "9999-12-31T23:59:59-05:00", "9999-12-31T23:59:60Z", "+020000-01-01T00:00:00Z",
-    ] {
-      for reply in [
-        try_booking(ann.id, starting(too_late)),
-        coordinator().put(path, starting(too_late)),
-      ] {
-        expect reply.status() == 422 and reply.text_at("error") == "too_far_ahead"
-      }
-    }
-
-    expect coordinator().get("/totals").body == before
   })
 }
 

@@ -1,53 +1,11 @@
-// What a route doesn't take is refused. These tests ask the server for its routes, so they cover
-// one that's added later.
+// What a route doesn't take is refused. The tests of every route ask the server for its routes, so
+// they cover one that's added later.
 import json
-import server/scenarios { Call, TestClient, anonymous, served_routes, stored_rows }
-import ./venue {
-  with_key, add_person, ask, book, coordinator, cutoffs, late, revision, with_server,
-}
+import server/scenarios { Call, anonymous, served_routes }
+import ./calls { Props, check_order, check_refused, props }
+import ./venue { ask, coordinator, late, with_key, with_server }
 
 with scenarios
-
-// A host and a coordinator, and the paths of the host's open event, their closed one and a pending
-// request.
-data Props { host: venue.Member, cora: TestClient, open: Text, closed: Text, request: Text }
-
-fn props() -> Props {
-  host = add_person("ann", "host")
-  (open, closed) = (book(host), book(host))
-  venue.close_now(closed)
-  request = ask(host.client, closed, "guests", late(1))
-  Props { host, cora: coordinator(), open, closed, request }
-}
-
-// The same, but every call has this Idempotency-Key.
-fn Props.keyed(self, key: Str) -> Props {
-  host = venue.Member { ..@host, client: with_key(@host.client, key) }
-  Props { ..self, host, cora: with_key(@cora, key) }
-}
-
-// A call that the route accepts.
-fn Props.good_call(self, method: Str, pattern: Str) -> Call {
-  (host, cora) = (@host.client, @cora)
-  (client, body) = match "{method} {pattern}" {
-    "POST /people" => (cora, copy `{"name":"Bo","role":"host"}`)
-    "POST /events" => (cora, venue.booking(@host.id, cutoffs(10, 20, 30)))
-    "PUT /events/:id/guests" => (host, revision(5))
-    "PUT /events/:id/staff" => (cora, revision(5))
-    "PUT /events/:id/schedule" => (cora, cutoffs(11, 21, 31))
-    "POST /events/:id/postpone" => (cora, copy `{"days":7}`)
-    "POST /events/:id/guests/requests" => (host, late(1))
-    "POST /events/:id/staff/requests" => (cora, late(1))
-    "POST /requests/:id/withdraw" => (host, copy "")
-    else => (cora, copy "")
-  }
-
-  path = pattern
-    .replace("/people/:id", "/people/{@host.id}")
-    .replace("/events/:id", if pattern.ends_with("/requests") { @closed } else { @open })
-    .replace("/requests/:id", @request)
-  client.new_request(method, path, body)
-}
 
 fn writes() -> List<(Text, Text)> { served_routes().filter(((method, _)) => method != "GET") }
 
@@ -55,27 +13,6 @@ fn writes() -> List<(Text, Text)> { served_routes().filter(((method, _)) => meth
 fn with_member(call: Call, name: Str, value: Str) -> Call {
   rest = if call.body.is_empty() { copy "}" } else { ",{call.body[1..]}" }
   Call { ..call, body: "\{{json.quote(name)}:{value}{rest}" }
-}
-
-// Each gets 400, and nothing is saved.
-fn check_refused(calls: [Call]) {
-  before = stored_rows()
-  for call in calls { expect call.send().status() == 400 }
-  expect stored_rows() == before
-}
-
-// A call with a slip in it is refused after a 401, but ahead of a 403 or a 404.
-fn check_order(bad: Call, pattern: Str) {
-  stranger = anonymous().with_header("authorization", "Bearer 0123456789abcdef0123456789abcdef")
-  for client in [anonymous(), stranger] { expect sent_by(client, bad).send().status() == 401 }
-
-  (kit, bo) = (add_person("kit", "kitchen").client, add_person("bo", "host").client)
-  for_nothing = Call { ..bad, path: pattern.replace(":id", "nothing") }
-  check_refused([sent_by(kit, bad), sent_by(bo, bad), for_nothing])
-}
-
-fn sent_by(client: TestClient, call: Call) -> Call {
-  client.new_request(call.method, call.path, call.body)
 }
 
 test "every write refuses a body that it doesn't take, and keeps its key for the next try" {
@@ -111,6 +48,41 @@ test "a write that takes no body accepts an empty object" {
       good = props().good_call(method, pattern)
       if good.body.is_empty() { expect Call { ..good, body }.send().status() < 300 }
     }
+  })
+}
+
+test "an approval with a body or a query is refused, so none is partial" {
+  with_server(() => {
+    ann = venue.add_person("ann", "host")
+    event = venue.book_and_fill(ann)
+    venue.close_now(event)
+    (request, keyed) = (ask(ann.client, event, "guests", late(10)), with_key(coordinator()))
+    for (query, body) in [("", `{"count_change": 2}`), ("", "junk"), ("?count_change=2", "")] {
+      expect keyed.post("{request}/approve{query}", body).status() == 400
+      expect ann.client.get(request).text_at("status") == "pending"
+      expect ann.client.get(event).int_at("billable_guests") == 100
+    }
+
+    expect keyed.post("{request}/approve", "").status() == 200
+    expect ann.client.get(event).int_at("billable_guests") == 110
+  })
+}
+
+test "a body that asks for a reason to be kept, or for a dry run, is refused and does nothing" {
+  with_server(() => {
+    Props { host, cora, open, request, .. } = props()
+    (reason, dry_run) = (`{"reason": "No room"}`, `{"dry_run": true}`)
+    check_refused([
+      cora.new_request("POST", "{request}/decline", reason),
+      host.client.new_request("POST", "{request}/withdraw", reason),
+      cora.new_request("DELETE", open, dry_run),
+      cora.new_request("POST", "/people/{host.id}/token", dry_run),
+      cora.new_request("DELETE", "/people/{host.id}/token", dry_run),
+    ])
+
+    expect host.client.get(open).text_at("name") == "Gala"
+    expect cora.get(request).text_at("status") == "pending"
+    expect cora.post("{request}/decline", `{}`).status() == 200
   })
 }
 
@@ -183,34 +155,32 @@ test "a query is read as usual if it's escaped, has empty pairs, or comes with H
   })
 }
 
-// Each call that saves a name or a reason, with this text for it.
-fn Props.calls_that_name(self, text: Str) -> List<Call> {
-  person = json.object().put("name", text).put("role", "host").finish()
-  booking = venue.booking(@host.id, cutoffs(10, 20, 30), text)
-  asking = late(1, reason: text)
-  [
-    @cora.new_request("POST", "/people", person),
-    @cora.new_request("POST", "/events", booking),
-    @host.client.new_request("POST", "{@closed}/guests/requests", asking),
-    @cora.new_request("POST", "{@closed}/staff/requests", asking),
-  ]
-}
-
-test "a name or a reason may hold any character but a control character" {
+test "a misspelt or made-up filter is refused, but an empty value or an unknown cursor isn't" {
   with_server(() => {
-    scene = props()
-    for code in 0x00..=0x9f {
-      if 0x20 <= code <= 0x7e { continue }
-      check_refused(scene.calls_that_name("a{Char(u8(code))}b"))
+    Props { cora, open, request, .. } = props()
+    for path in [
+      "/requests?state=pending",
+      "/requests?status=pending&x=",
+      "/totals?form=2040-01-01T00:00:00Z",
+      "/events?host=nobody",
+      "/people?role=kitchen",
+      "{open}?limit=1",
+    ] {
+      expect cora.get(path).status() == 400
     }
 
-    // These are next to those ranges, or are invisible without being control characters.
-    welcome = "a ~\u{a0}\u{ad}\u{200d}\u{200f}\u{2028}b"
-    for i, bad in scene.calls_that_name("a\n") {
-      check_order(bad, bad.path.replace(scene.closed, "/events/:id"))
-      keyed = scene.keyed("key {i}")
-      expect keyed.calls_that_name("a\n")[i].send().status() == 400
-      expect keyed.calls_that_name(welcome)[i].send().status() == 201
+    expect cora.post("{request}/approve", "").status() == 200
+    for (query, listed) in [
+      ("status=pending&limit=1&cursor=", 0),
+      ("status=", 1),
+      ("cursor=zzz", 1),
+    ] {
+      reply = cora.get("/requests?{query}")
+      expect reply.status() == 200 and reply.int_at("requests.size") == listed
     }
   })
+}
+
+test "the health check ignores its query" {
+  with_server(() => { expect anonymous().get("/healthz?probe=1").status() == 200 })
 }

@@ -2,8 +2,8 @@
 import tasks
 import server/scenarios { anonymous, day, set_disk_fault, wait, Reply, TestClient, kill, start }
 import ./venue {
-  dates, with_key, add_person, book, coordinator, cutoffs, late, pages, postpone, refusal, revision,
-  with_server,
+  book_and_fill, meals_to_come, starting, dates, with_key, add_person, book, coordinator, cutoffs,
+  late, pages, postpone, refusal, revision, with_server,
 }
 
 with scenarios
@@ -143,6 +143,36 @@ test "a late postponement keeps the guarantee and the requests, and reopens noth
     sheet = cora.get("{event}/totals")
     expect sheet.int_at("total_meals") == 83 and sheet.int_at("late_changes.size") == 2
     expect ann.client.get(event).int_at("guarantee") == 100
+  })
+}
+
+test "a banquet that has started isn't postponed, but still takes its own schedule and a walk-in" {
+  with_server(() => {
+    (ann, kit, cora) = (add_person("ann", "host"), add_person("kit", "kitchen"), coordinator())
+    lunch = book_and_fill(ann)
+    _ = book(ann, "Supper", cutoffs(50, 60, 70, starts: 80))
+    wait(41 * day)
+
+    expect refusal(postpone(cora, lunch, 14)) == "409 already_started"
+    expect meals_to_come(kit.client) == [["0"]]
+    expect refusal(postpone(ann.client, lunch, 14)) == "403 wrong_role"
+    expect cora.put("{lunch}/schedule", cutoffs(10, 20, 30)).status() == 200
+
+    walk_in = venue.ask(ann.client, lunch, "guests", late(1))
+    expect cora.post("{walk_in}/approve", "").status() == 200
+  })
+}
+
+test "a banquet that was called off can be given a new start, and then be postponed" {
+  with_server(() => {
+    event = book_and_fill(add_person("ann", "host"))
+    wait(41 * day)
+    next_week = Clock.now() + 7 * day
+    expect coordinator().put("{event}/schedule", starting(next_week)).status() == 200
+
+    reply = postpone(coordinator(), event, 1)
+    expect reply.status() == 200 and reply.json_at("schedule") == starting(next_week + day)
+    expect reply.text_at("stage") == "diets_closed" and reply.int_at("guarantee") == 100
   })
 }
 

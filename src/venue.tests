@@ -131,6 +131,11 @@ pub fn pages(
   }
 }
 
+// The total meals of each banquet that hasn't started, page by page.
+pub fn meals_to_come(cook: TestClient) -> List<List<Text>> {
+  pages(cook, "totals", "from={Clock.now()}", field: "total_meals")
+}
+
 // The body of a late request whose meal changes add up.
 pub fn late(standard: Int, vegan: Int = 0, reason: Str = "Two cousins") -> Text {
   json.object()
