@@ -1,6 +1,6 @@
-// Postponing a banquet. The owner's cases come first, and each goes on from the one before.
+// Postponing a banquet.
 import tasks
-import server/scenarios { anonymous, day, set_disk_fault, wait, Reply, TestClient, kill, start }
+import server/scenarios { anonymous, day, set_disk_fault, wait, kill, start }
 import ./venue {
   book_and_fill, meals_to_come, starting, dates, with_key, add_person, book, coordinator, cutoffs,
   late, pages, postpone, refusal, revision, with_server,
@@ -8,98 +8,79 @@ import ./venue {
 
 with scenarios
 
-data Gala { path: Text, supper: Text, ann: venue.Member, cora: TestClient, kit: TestClient }
+const may_schedule = dates(2040, "05-01", "05-08", "05-12", "05-15")
 
-fn gala() -> Gala {
-  (ann, bob, cora) = (add_person("ann", "host"), add_person("bob", "host"), coordinator())
-  path = book(ann, "Gala", dates(2040, "05-01", "05-08", "05-12", "05-15"))
-  supper = book(bob, "Supper", dates(2040, "05-01", "05-08", "05-12", "05-20"))
-  _ = ann.client.put("{path}/guests", revision(90, 10))
-  _ = cora.put("{path}/staff", revision(8))
-  Gala { path, supper, ann, cora, kit: add_person("kit", "kitchen").client }
-}
+fn shown_schedule(event: Str) -> Text { coordinator().get(event).json_at("schedule") }
 
-fn Gala.schedule(self) -> Text { @cora.get(@path).json_at("schedule") }
-
-// Case 1.
-fn Gala.put_off_two_weeks(self) {
-  later = dates(2040, "05-15", "05-22", "05-26", "05-29")
-  (expected, supper) = (@cora.get(@path).body.replace(@schedule(), later), @cora.get(@supper).body)
-  reply = postpone(@cora, @path, 14)
-  expect reply.status() == 200 and reply.json_at("schedule") == later
-  expect reply.body == expected and @ann.client.get(@path).body == expected
-  expect @cora.get(@supper).body == supper
-}
-
-// Case 2.
-fn Gala.check_totals_and_lists(self) {
-  sheet = @kit.get("{@path}/totals")
-  expect sheet.int_at("total_meals") == 108
-  expect sheet.text_at("diets_close_at") == "2040-05-26T12:00:00.000Z"
-  expect sheet.text_at("starts_at") == "2040-05-29T18:00:00.000Z"
-
-  expect pages(@kit, "totals", "from=2040-05-15T00:00:00Z&until=2040-05-16T00:00:00Z") == [[]]
-  expect pages(@kit, "totals", "from=2040-05-29T00:00:00Z&until=2040-05-30T00:00:00Z") == [["Gala"]]
-  expect pages(@cora, "events") == [["Supper", "Gala"]]
-}
-
-// Case 3.
-fn Gala.check_refusals(self) {
-  before = @cora.get(@path).body
-  for days in ["0", "-1", "366", "1.5", `"7"`, "null"] {
-    expect @cora.post("{@path}/postpone", "\{\"days\":{days}}").status() == 400
-  }
-
-  expect @cora.post("{@path}/postpone", `{}`).status() == 400
-  for client in [@ann.client, @kit] {
-    expect refusal(postpone(client, @path, 7)) == "403 wrong_role"
-  }
-
-  expect postpone(@cora, "/events/nothing", 7).status() == 404
-  expect @cora.get(@path).body == before
-}
-
-// Case 4.
-fn Gala.repeat_under_a_key(self) {
-  keyed = with_key(@cora, "storm")
-  (first, second) = (postpone(keyed, @path, 1), postpone(keyed, @path, 1))
-  expect first.status() == 200 and second.status() == 200 and second.body == first.body
-  expect refusal(postpone(keyed, @path, 2)) == "409 key_reused"
-  expect @schedule() == dates(2040, "05-16", "05-23", "05-27", "05-30")
-
-  expect postpone(@cora, @path, 1).status() == 200
-  expect @schedule() == dates(2040, "05-17", "05-24", "05-28", "05-31")
-}
-
-// Case 5.
-fn Gala.put_off_a_year(self) {
-  expect postpone(@cora, @path, 365).status() == 200
-  kill()
-  start([])
-  expect @schedule() == dates(2041, "05-17", "05-24", "05-28", "05-31")
-}
-
-// Case 6.
-fn reach_the_last_day(host: venue.Member) {
-  booked = dates(9999, "12-01", "12-02", "12-03", "12-30")
-  path = book(host, "Finale", booked)
-  expect refusal(postpone(coordinator(), path, 2)) == "422 too_far_ahead"
-  expect coordinator().get(path).json_at("schedule") == booked
-
-  reply = postpone(coordinator(), path, 1)
-  expect reply.status() == 200
-  expect reply.json_at("schedule") == dates(9999, "12-02", "12-03", "12-04", "12-31")
-}
-
-test "the owner's cases for postponing a banquet" {
+test "a postponement moves an open event's four times, and changes nothing else" {
   with_server(() => {
-    event = gala()
-    event.put_off_two_weeks()
-    event.check_totals_and_lists()
-    event.check_refusals()
-    event.repeat_under_a_key()
-    event.put_off_a_year()
-    reach_the_last_day(event.ann)
+    (ann, bo, cora) = (add_person("ann", "host"), add_person("bo", "host"), coordinator())
+    (event, other) = (book_and_fill(ann, may_schedule), book(bo, "Supper", may_schedule))
+    later = dates(2040, "05-15", "05-22", "05-26", "05-29")
+    expected = cora.get(event).body.replace(may_schedule, later)
+    other_before = cora.get(other).body
+
+    reply = postpone(cora, event, 14)
+    expect reply.status() == 200 and reply.json_at("schedule") == later
+    expect reply.body == expected and ann.client.get(event).body == expected
+    expect cora.get(other).body == other_before
+  })
+}
+
+test "the totals and the lists follow a postponed event to its new date" {
+  with_server(() => {
+    (bo, kit) = (add_person("bo", "host"), add_person("kit", "kitchen").client)
+    event = book_and_fill(add_person("ann", "host"), may_schedule)
+    _ = book(bo, "Supper", dates(2040, "05-01", "05-08", "05-12", "05-20"))
+    expect postpone(coordinator(), event, 14).status() == 200
+
+    sheet = kit.get("{event}/totals")
+    expect sheet.int_at("total_meals") == 108
+    expect sheet.text_at("diets_close_at") == "2040-05-26T12:00:00.000Z"
+    expect sheet.text_at("starts_at") == "2040-05-29T18:00:00.000Z"
+
+    expect pages(kit, "totals", "from=2040-05-15T00:00:00Z&until=2040-05-16T00:00:00Z") == [[]]
+    expect pages(kit, "totals", "from=2040-05-29T00:00:00Z&until=2040-05-30T00:00:00Z")
+      == [["Gala"]]
+    expect pages(coordinator(), "events") == [["Supper", "Gala"]]
+  })
+}
+
+test "a postponement needs a coordinator, an event, and a whole number of days from 1 to 365" {
+  with_server(() => {
+    (ann, kit, cora) = (add_person("ann", "host"), add_person("kit", "kitchen"), coordinator())
+    event = book_and_fill(ann)
+    before = cora.get(event).body
+    for days in ["0", "-1", "366", "1.5", `"7"`, "null"] {
+      expect cora.post("{event}/postpone", "\{\"days\":{days}}").status() == 400
+    }
+
+    expect cora.post("{event}/postpone", `{}`).status() == 400
+    for client in [ann.client, kit.client] {
+      expect refusal(postpone(client, event, 7)) == "403 wrong_role"
+    }
+
+    expect postpone(cora, "/events/nothing", 7).status() == 404
+    expect cora.get(event).body == before
+  })
+}
+
+test "postponements add up, except for a repeat under the same key, and outlast a kill" {
+  with_server(() => {
+    event = book(add_person("ann", "host"), "Gala", may_schedule)
+    keyed = with_key(coordinator(), "storm")
+    (first, second) = (postpone(keyed, event, 1), postpone(keyed, event, 1))
+    expect first.status() == 200 and second.status() == 200 and second.body == first.body
+    expect refusal(postpone(keyed, event, 2)) == "409 key_reused"
+    expect shown_schedule(event) == dates(2040, "05-02", "05-09", "05-13", "05-16")
+
+    expect postpone(coordinator(), event, 1).status() == 200
+    expect shown_schedule(event) == dates(2040, "05-03", "05-10", "05-14", "05-17")
+
+    expect postpone(coordinator(), event, 365).status() == 200
+    kill()
+    start([])
+    expect shown_schedule(event) == dates(2041, "05-03", "05-10", "05-14", "05-17")
   })
 }
 
@@ -184,10 +165,23 @@ test "a banquet that has started is refused after the usual checks, and without 
     expect postpone(anonymous(), event, 7).status() == 401
     expect postpone(keyed, event, 0).status() == 400
     expect refusal(postpone(keyed, event, 7)) == "409 already_started"
-    expect coordinator().get(event).json_at("schedule") == cutoffs(10, 20, 30)
+    expect shown_schedule(event) == cutoffs(10, 20, 30)
 
     expect coordinator().put("{event}/schedule", cutoffs(10, 20, 30, starts: 50)).status() == 200
     expect postpone(keyed, event, 7).json_at("schedule") == cutoffs(10, 20, 30, starts: 57)
+  })
+}
+
+test "a postponement past the year 9999 moves nothing, and a shorter one still works" {
+  with_server(() => {
+    booked = dates(9999, "12-01", "12-02", "12-03", "12-30")
+    event = book(add_person("ann", "host"), "Finale", booked)
+    expect refusal(postpone(coordinator(), event, 2)) == "422 too_far_ahead"
+    expect shown_schedule(event) == booked
+
+    reply = postpone(coordinator(), event, 1)
+    expect reply.status() == 200
+    expect reply.json_at("schedule") == dates(9999, "12-02", "12-03", "12-04", "12-31")
   })
 }
 
@@ -229,6 +223,6 @@ test "a postponement on a full disk moves nothing" {
     event = book(add_person("ann", "host"))
     set_disk_fault(:full)
     expect postpone(coordinator(), event, 7).status() == 507
-    expect coordinator().get(event).json_at("schedule") == cutoffs(10, 20, 30)
+    expect shown_schedule(event) == cutoffs(10, 20, 30)
   })
 }

@@ -1,5 +1,5 @@
-// old_data/ was saved by the last version without late requests, and old_names/ by the last that
-// accepted control characters. Each lacks only its zero padding.
+// Data that earlier versions saved still opens. old_data/ is from before there were late requests,
+// and old_names/ from before control characters were refused. Each lacks only its zero padding.
 import server/scenarios { TestClient, as_user, kill, start }
 import ./venue { ask, coordinator, late, postpone }
 
@@ -10,7 +10,7 @@ const old_files: [(Str, [u8])] = embed "old_data/"
 const old_event = "/events/06646144c678d89182f491ccb423af1e"
 const anns_token = "0e39311d3daf984e7e0a3bdc1eb8ce67"
 
-// What that version replied.
+// What the version that saved it replied.
 const event_before = `{"id":"06646144c678d89182f491ccb423af1e","name":"Gala",`
   + `"host":"06646144c66d20d2e2d5b621abad8b34",`
   + `"schedule":{"guarantee_at":"2027-01-06T06:59:51.000Z",`
@@ -28,7 +28,7 @@ const totals_before = `{"id":"06646144c678d89182f491ccb423af1e","name":"Gala",`
   + `"meals":{"standard":102,"vegetarian":0,"vegan":10,"gluten_free":0,"halal":0,"kosher":0},`
   + `"total_meals":112}`
 
-test "an event that closed under the last version shows as before, and takes a late guest" {
+test "an event from before there were late requests shows as before, and takes a late guest" {
   venue.with_data(old_files, () => {
     ann = as_user("ann").with_header("authorization", "Bearer {anns_token}")
     expect ann.get(old_event).body == event_before
@@ -61,7 +61,6 @@ fn check_old_names(host: TestClient) {
   expect host.get(odd_request).text_at("reason") == saved
 }
 
-// The owner's case 8 for slips.
 test "names and reasons that were saved with control characters show and work as before" {
   venue.with_data(files_with_old_names, () => {
     host = as_user("ann").with_header("authorization", "Bearer {odd_hosts_token}")
