@@ -193,3 +193,26 @@ test "an event can be removed until it has a guarantee" {
     expect refusal(coordinator().delete(kept)) == "409 guaranteed"
   })
 }
+
+test "a refused revision, postponement or removal says why" {
+  with_server(() => {
+    ann = add_person("ann", "host")
+    event = venue.book(ann)
+    path = "{event}/guests"
+    _ = ann.client.put(path, revision(100))
+    wait(41 * day)
+
+    for (reply, message) in [
+      (
+        ann.client.put(path, `{"count":100,"meals":{"standard":99}}`),
+        "the meals add up to 99, but the count is 100",
+      ),
+      (ann.client.put(path, revision(99)), "the guest count is closed"),
+      (ann.client.put(path, revision(0, 100)), "meals are closed"),
+      (venue.postpone(coordinator(), event, 1), "a banquet that has started can't be postponed"),
+      (coordinator().delete(event), "an event with a guarantee can't be removed"),
+    ] {
+      expect reply.text_at("message") == message
+    }
+  })
+}

@@ -3,7 +3,7 @@
 import json
 import server/scenarios { Call, anonymous, served_routes }
 import ./calls { Props, check_order, check_refused, props }
-import ./venue { ask, coordinator, late, with_key, with_server }
+import ./venue { ask, coordinator, late, refusal, revision, with_key, with_server }
 
 with scenarios
 
@@ -83,6 +83,20 @@ test "a body that asks for a reason to be kept, or for a dry run, is refused and
     expect host.client.get(open).text_at("name") == "Gala"
     expect cora.get(request).text_at("status") == "pending"
     expect cora.post("{request}/decline", `{}`).status() == 200
+  })
+}
+
+test "a write's body may have up to 16 KiB, and a read ignores its body" {
+  with_server(() => {
+    Props { host, cora, open, .. } = props()
+    path = "{open}/guests"
+    expect host.client.put(path, revision(100).pad_end(16_384)).status() == 200
+    expect refusal(host.client.put(path, revision(90).pad_end(16_385))) == "413 too_large"
+    expect cora.call("DELETE", "/events/nothing", `{}`.pad_end(16_384)).status() == 404
+    expect cora.call("DELETE", "/events/nothing", `{}`.pad_end(16_385)).status() == 413
+
+    shown = host.client.call("GET", open, "junk")
+    expect shown.status() == 200 and shown.int_at("guests.count") == 100
   })
 }
 
@@ -168,6 +182,9 @@ test "a misspelt or made-up filter is refused, but an empty value or an unknown 
     ] {
       expect cora.get(path).status() == 400
     }
+
+    misspelt = cora.get("/totals?form=x")
+    expect misspelt.status() == 400 and misspelt.text_at("field") == "form"
 
     expect cora.post("{request}/approve", "").status() == 200
     for (query, listed) in [

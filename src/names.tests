@@ -19,6 +19,32 @@ fn Props.calls_that_name(self, text: Str) -> List<Call> {
   ]
 }
 
+// The field of a call's body that holds its name or its reason.
+fn field_of(call: Call) -> Str {
+  if call.path.ends_with("/requests") { "reason" } else { "name" }
+}
+
+test "a name or a reason has 1 to 200 characters, isn't blank, and is kept as it was sent" {
+  with_server(() => {
+    scene = props()
+    for text in ["", "   ", "é".repeat(201)] {
+      for call in scene.calls_that_name(text) {
+        (reply, field) = (call.send(), field_of(call))
+        expect reply.status() == 400 and reply.text_at("field") == field
+        expect reply.text_at("message")
+          == "{field}: must have 1 to 200 characters, and not be blank"
+      }
+    }
+
+    for text in ["é".repeat(200), " Gala "] {
+      for call in scene.calls_that_name(text) {
+        reply = call.send()
+        expect reply.status() == 201 and reply.text_at(field_of(call)) == text
+      }
+    }
+  })
+}
+
 test "a name or a reason may hold any character but a control character" {
   with_server(() => {
     scene = props()
@@ -51,9 +77,8 @@ test "a name or a reason is judged by what its JSON escapes stand for" {
     }
 
     for call in scene.calls_that_spell(`"Zoë 李 \ud83d\udc69\u200d\ud83c\udf73"`) {
-      (reply, field) =
-        (call.send(), if call.path.ends_with("/requests") { "reason" } else { "name" })
-      expect reply.status() == 201 and reply.text_at(field) == "Zoë 李 👩\u{200d}🍳"
+      reply = call.send()
+      expect reply.status() == 201 and reply.text_at(field_of(call)) == "Zoë 李 👩\u{200d}🍳"
     }
   })
 }

@@ -1,4 +1,4 @@
-// The order of the lists of events, and their pages.
+// The pages of every list, and the order of the lists of events.
 import server/scenarios { kill, start }
 import ./venue { starting, add_person, book, coordinator, cutoffs, day_at, pages, with_server }
 
@@ -47,6 +47,38 @@ test "a page has 50 events, unless the caller asks for 1 to 200" {
       expect pages(client, list, "limit=200").map(page => page.size) == [51]
       for limit in [0, 201] { expect client.get("/{list}?limit={limit}").status() == 400 }
     }
+  })
+}
+
+test "a page has 50 people, unless the caller asks for 1 to 200" {
+  with_server(() => {
+    for i in 0..51 { _ = add_person("host {i}", "host") }
+
+    (first, all) = (coordinator().get("/people"), coordinator().get("/people?limit=200"))
+    expect first.int_at("people.size") == 50 and first.json_at("next") != "null"
+    expect coordinator().get("/people?cursor=zzz").body == first.body
+    expect all.int_at("people.size") == 51 and all.json_at("next") == "null"
+  })
+}
+
+test "every list refuses a limit that's out of range, empty or given twice" {
+  with_server(() => {
+    for list in ["people", "events", "requests", "totals"] {
+      for query in ["limit=0", "limit=201", "limit=", "limit=1&limit=2"] {
+        reply = coordinator().get("/{list}?{query}")
+        expect reply.status() == 400 and reply.text_at("field") == "limit"
+      }
+    }
+  })
+}
+
+test "a cursor that isn't recognized gets the first page, and an empty range leaves nothing out" {
+  with_server(() => {
+    ann = add_person("ann", "host")
+    for _ in 0..3 { _ = book(ann) }
+
+    expect coordinator().get("/events?cursor=zzz").int_at("events.size") == 3
+    expect coordinator().get("/totals?from=&until=&cursor=zzz").int_at("totals.size") == 3
   })
 }
 

@@ -32,6 +32,13 @@ test "a person needs a name, and can't be made a coordinator" {
   })
 }
 
+test "a host who tries to add a coordinator is refused for their own role first" {
+  with_server(() => {
+    ann = add_person("ann", "host").client
+    expect refusal(ann.post("/people", `{"name":"Bo","role":"coordinator"}`)) == "403 wrong_role"
+  })
+}
+
 test "a token outlasts a crash, though it's never written to disk" {
   with_server(() => {
     token = coordinator().post("/people", new_host).text_at("token")

@@ -2,13 +2,11 @@
 import tasks
 import server/scenarios { anonymous, day, set_disk_fault, wait, kill, start }
 import ./venue {
-  book_and_fill, meals_to_come, starting, dates, with_key, add_person, book, coordinator, cutoffs,
-  late, pages, postpone, refusal, revision, with_server,
+  may_schedule, book_and_fill, meals_to_come, starting, dates, with_key, add_person, book,
+  coordinator, cutoffs, late, pages, postpone, refusal, revision, with_server,
 }
 
 with scenarios
-
-const may_schedule = dates(2040, "05-01", "05-08", "05-12", "05-15")
 
 fn shown_schedule(event: Str) -> Text { coordinator().get(event).json_at("schedule") }
 
@@ -81,6 +79,17 @@ test "postponements add up, except for a repeat under the same key, and outlast 
     kill()
     start([])
     expect shown_schedule(event) == dates(2041, "05-03", "05-10", "05-14", "05-17")
+  })
+}
+
+test "a schedule that was read before a postponement undoes it, whatever If-Match says" {
+  with_server(() => {
+    event = book(add_person("ann", "host"), "Gala", may_schedule)
+    expect postpone(coordinator(), event, 14).status() == 200
+
+    dan = coordinator("dan").with_header("if-match", `"old"`)
+    expect dan.put("{event}/schedule", may_schedule).status() == 200
+    expect shown_schedule(event) == may_schedule
   })
 }
 

@@ -60,6 +60,26 @@ test "a request gets the first refusal that applies" {
   })
 }
 
+test "a refused request says why" {
+  with_server(() => {
+    ann = add_person("ann", "host")
+    event = venue.book(ann)
+    _ = ann.client.put("{event}/guests", venue.revision(100))
+    wait(41 * day)
+
+    for (body, message) in [
+      (
+        copy `{"count_change":2,"meal_changes":{"standard":1},"reason":"Cousins"}`,
+        "the meal changes add up to 1, but the count change is 2",
+      ),
+      (late(0), "that changes nothing that's closed"),
+      (late(-101), "that would take a diet below 0, or the count above 1,000,000"),
+    ] {
+      expect ann.client.post("{event}/guests/requests", body).text_at("message") == message
+    }
+  })
+}
+
 test "a malformed request gets 400" {
   with_server(() => {
     ann = add_person("ann", "host")

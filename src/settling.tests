@@ -1,6 +1,6 @@
 // Approving, declining and withdrawing late requests.
 import tasks
-import server/scenarios { TestClient, day, kill, move_clock, start, wait }
+import server/scenarios { TestClient, as_user, day, kill, move_clock, start, wait }
 import ./venue { add_person, ask, book_and_fill, coordinator, late, refusal, revision, with_server }
 
 with scenarios
@@ -173,6 +173,25 @@ test "a request that another approval has left no room for stays in the queue un
     declined = cora.post("{stuck}/decline", "")
     expect declined.text_at("status") == "declined" and declined.text_at("settled_by") == "cora"
     expect refusal(ann.client.post("{event}/guests/requests", coeliac)) == "409 does_not_fit"
+  })
+}
+
+test "a host whose token is revoked can still have a request approved, and an event booked" {
+  with_server(() => {
+    (ann, cora) = (add_person("ann", "host"), coordinator())
+    event = book_and_fill(ann)
+    wait(41 * day)
+    path = ask(ann.client, event, "guests", late(2))
+    expect cora.delete("/people/{ann.id}/token").status() == 204
+
+    expect ann.client.post("{path}/withdraw", "").status() == 401
+    expect cora.post("{path}/approve", "").status() == 200
+    expect venue.try_booking(ann.id, venue.may_schedule).status() == 201
+
+    renewed = as_user("ann").with_login(cora.post("/people/{ann.id}/token", ""))
+    expect renewed.get(path).text_at("status") == "approved"
+    saved = renewed.get(event)
+    expect saved.int_at("guarantee") == 100 and saved.int_at("billable_guests") == 102
   })
 }
 

@@ -1,11 +1,25 @@
-// When an event may start: never in the past, and never after the year 9999.
+// How an event's start is written, and when it may be: never in the past, nor after the year 9999.
 import server/scenarios { day, wait }
 import ./venue {
-  add_person, book_and_fill, coordinator, cutoffs, day_at, meals_to_come, refusal, schedule_of,
-  starting, try_booking, with_key, with_server,
+  may_schedule, pages, add_person, book_and_fill, coordinator, cutoffs, day_at, meals_to_come,
+  refusal, schedule_of, starting, try_booking, with_key, with_server,
 }
 
 with scenarios
+
+test "a start needs an offset, and is shown in UTC" {
+  with_server(() => {
+    (ann, cora) = (add_person("ann", "host"), coordinator())
+    booked = try_booking(ann.id, starting("2040-05-15T20:00:00+02:00"))
+    expect booked.status() == 201
+    expect booked.text_at("schedule.starts_at") == "2040-05-15T18:00:00.000Z"
+    expect pages(cora, "totals", "from=2040-05-15T20:00:00%2B02:00") == [["Gala"]]
+    expect pages(cora, "totals", "until=2040-05-15T20:00:00%2B02:00") == [[]]
+
+    refused = try_booking(ann.id, starting("2040-05-15T18:00:00"))
+    expect refused.status() == 400 and refused.text_at("field") == "schedule.starts_at"
+  })
+}
 
 test "a start can't be moved into the past, where its meals would leave the kitchen's list" {
   with_server(() => {
@@ -59,5 +73,23 @@ test "an event can't start after the year 9999 in UTC, since RFC 3339 couldn't s
     }
 
     expect coordinator().get("/totals").body == before
+  })
+}
+
+test "a start after the year 9999 is refused after the role and the host, and ahead of the rest" {
+  with_server(() => {
+    ann = add_person("ann", "host")
+    event = venue.book(ann, "Gala", may_schedule)
+    wrong = schedule_of(
+      "2020-05-01T12:00:00Z",
+      "2040-05-08T12:00:00Z",
+      "2040-05-12T12:00:00Z",
+      "9999-12-31T23:59:59-05:00",
+    )
+
+    expect refusal(ann.client.put("{event}/schedule", wrong)) == "403 wrong_role"
+    expect refusal(try_booking("nobody", wrong)) == "422 unknown_host"
+    expect refusal(try_booking(ann.id, wrong)) == "422 too_far_ahead"
+    expect refusal(coordinator().put("/events/nothing/schedule", wrong)) == "422 too_far_ahead"
   })
 }

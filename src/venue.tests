@@ -71,6 +71,7 @@ pub fn dates(year: Int, guarantee: Str, count: Str, diets: Str, starts: Str) -> 
 pub fn starting(at: any Json) -> Text { schedule_of(day_at(10), day_at(20), day_at(30), at) }
 
 const usual_schedule = cutoffs(10, 20, 30)
+pub const may_schedule = dates(2040, "05-01", "05-08", "05-12", "05-15")
 
 // The body of a booking.
 pub fn booking(host_id: Str, schedule: Str, name: Str = "Gala") -> Text {
