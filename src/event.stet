@@ -40,7 +40,7 @@ pub type Refusal =
   | already_started
 
 // A new event has nobody in it, until its host sends a count.
-pub fn book(name: Str, schedule: Schedule, now: Moment) -> Event {
+pub fn Event.book(name: Str, schedule: Schedule, now: Moment) -> Event {
   claim fails == (schedule.guarantee_at <= now)
   claim if succeeds {
     result.name == name and result.schedule == schedule and result.stage is :open

@@ -11,10 +11,10 @@ fn cutoffs(guarantee: Int, count: Int, diets: Int) -> Schedule {
 
 // It has 100 guests, and cutoffs at hours 10, 20 and 30.
 fn gala() -> Event {
-  book("Gala", cutoffs(10, 20, 30), hour(0)).with_guests(party(100), hour(0))
+  Event.book("Gala", cutoffs(10, 20, 30), hour(0)).with_guests(party(100), hour(0))
 }
 
-expect book("Gala", cutoffs(10, 20, 30), hour(10)) fails :cutoff_in_past
+expect Event.book("Gala", cutoffs(10, 20, 30), hour(10)) fails :cutoff_in_past
 
 test "a reduction lowers the guarantee only if it comes before the first cutoff" {
   expect gala().with_guests(party(80), hour(10) - 1ms).at(hour(10)).guarantee == 80
@@ -129,6 +129,6 @@ test "a postponement fixes a guarantee that was due, but hadn't been saved" {
 // An earlier version could save such an event.
 test "an event at the very end of time can't be postponed" {
   last = (1 << 59) / 1h.micros()
-  event = book("Gala", cutoffs(last - 3, last - 2, last - 1), hour(0))
+  event = Event.book("Gala", cutoffs(last - 3, last - 2, last - 1), hour(0))
   expect event.postponed(each(1, 365), hour(0)) fails :too_far_ahead
 }

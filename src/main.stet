@@ -9,12 +9,12 @@ import server/http
 import server/private_rows
 import server/saved_state
 import ./access
-import ./events
+import ./event_routes
 import ./inputs
-import ./kitchen
-import ./people
+import ./kitchen_routes
+import ./people_routes
 import ./privacy
-import ./requests
+import ./request_routes
 import ./state { database }
 
 // These are the only ways to look inside a saved event or request.
@@ -32,10 +32,10 @@ claim never uses private_rows.Private.read_for_index except [
 ]
 
 fn add_routes(edit router: http.Router<Text>) {
-  people.add_routes(edit router)
-  events.add_routes(edit router)
-  requests.add_routes(edit router)
-  kitchen.add_routes(edit router)
+  people_routes.add_routes(edit router)
+  event_routes.add_routes(edit router)
+  request_routes.add_routes(edit router)
+  kitchen_routes.add_routes(edit router)
   router.health("/healthz", () => true)
 }
 

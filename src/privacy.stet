@@ -6,10 +6,10 @@ import error
 import server/http { SignedIn }
 import server/private_rows { Private }
 import ./event { Event }
-import ./events { EventResponse }
-import ./kitchen
+import ./event_routes { EventResponse }
+import ./kitchen_routes
 import ./late_request { LateRequest }
-import ./requests { RequestResponse }
+import ./request_routes { RequestResponse }
 import ./role { Role }
 import ./state { event_in, State }
 import ./totals { Totals }
@@ -27,9 +27,9 @@ fn replies(
   id: Str,
 ) -> (Outcome<EventResponse>, Outcome<Totals>, Outcome<RequestResponse>) {
   (
-    outcome(() => events.event_reply(state, caller, id)),
-    outcome(() => kitchen.totals_reply(state, caller, id)),
-    outcome(() => requests.request_reply(state, caller, id)),
+    outcome(() => event_routes.event_reply(state, caller, id)),
+    outcome(() => kitchen_routes.totals_reply(state, caller, id)),
+    outcome(() => request_routes.request_reply(state, caller, id)),
   )
 }
 

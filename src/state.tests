@@ -1,6 +1,6 @@
 // These tests break each rule in `State.rules` on purpose. The routes never do, so nothing else
 // would notice if a rule were weakened.
-import ./event as banquet { LateChange, Part }
+import ./event { LateChange, Part }
 import ./samples { change, hour, party }
 import ./schedule { Schedule }
 
@@ -13,7 +13,7 @@ fn empty_gala(guarantee_hour: Int = 10) -> Event {
     starts_at: hour(40),
   }
 
-  banquet.book("Gala", schedule, hour(0))
+  Event.book("Gala", schedule, hour(0))
 }
 
 // The same with 100 guests.
@@ -135,7 +135,7 @@ test "only a coordinator removes an event, and only an open one" {
 }
 
 test "an event keeps its name" {
-  renamed = banquet.book("Ball", gala().schedule, hour(0)).with_guests(party(100), hour(0))
+  renamed = Event.book("Ball", gala().schedule, hour(0)).with_guests(party(100), hour(0))
   expect by(each("ann", "cora"), 0).put_event(renamed).breaks("its name")
 }
 
@@ -220,7 +220,7 @@ test "no time is set after the year 9999, but an older event that has one still 
   too_late = Schedule { ..last, starts_at: year_10000 }
   expect by("cora", 0).put_event(gala().with_schedule(last, hour(0))).is_allowed()
 
-  (moved, new) = (gala().with_schedule(too_late, hour(0)), banquet.book("Ball", too_late, hour(0)))
+  (moved, new) = (gala().with_schedule(too_late, hour(0)), Event.book("Ball", too_late, hour(0)))
   expect by("cora", 0).put_event(moved).breaks("9999")
   expect by("cora", 0).put_event(new, id: "new", host: "bo").breaks("9999")
 
@@ -391,7 +391,7 @@ test "an approval neither changes a guarantee nor reopens a cutoff" {
 fn namings(text: Name) -> List<Attempt> {
   [
     by("cora", 0).put_person("new", Person { name: text, role: :host, token_hash: none }),
-    by("cora", 0).put_event(banquet.book(text, gala().schedule, hour(0)), id: "new", host: "bo"),
+    by("cora", 0).put_event(Event.book(text, gala().schedule, hour(0)), id: "new", host: "bo"),
     by("ann", 30, stored(closed_gala())).put_request(LateRequest { ..cousins(), reason: text }),
   ]
 }

@@ -7,7 +7,7 @@ import server/private_rows { Private }
 import server/saved_state { Tx }
 import server/verbs { Verbs }
 import ./access
-import ./event as banquet { DaysLater, Event, is_days_after, Refusal }
+import ./event { DaysLater, Event, is_days_after, Refusal }
 import ./meals { Count, Meals, Party }
 import ./paging
 import ./role { Role }
@@ -109,7 +109,7 @@ fn book(caller: SignedIn<Text>, request: Request, new: NewEvent) -> Response {
     }
 
     check_year(new.schedule)
-    event = banquet.book(new.name, new.schedule, tx.now) catch refusal { fail explain(refusal) }
+    event = Event.book(new.name, new.schedule, tx.now) catch refusal { fail explain(refusal) }
     id = tx.new_id()
     state.events.insert(id, Private(new.host, event))
     Created(describe(id, new.host, event)).respond()

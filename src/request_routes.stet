@@ -9,7 +9,7 @@ import server/verbs { Verbs }
 import ./access
 import ./difference { Difference, MealChanges, Shift }
 import ./event { LateChange, Part }
-import ./events
+import ./event_routes
 import ./late_request { Decision, LateRequest, Status }
 import ./paging { PageSize }
 import ./state { database, event_in, NewName, request_in, State }
@@ -119,7 +119,10 @@ fn make_request(
 
   booking = access.booking(state, viewer, event_id)
   wanted = new.difference()
-  booking.event.check_request(part, wanted, tx.now) catch refusal { fail events.explain(refusal) }
+  booking.event.check_request(part, wanted, tx.now) catch refusal {
+    fail event_routes.explain(refusal)
+  }
+
   check_room(state, event_id, part)
 
   // The cutoff is saved with the request. Otherwise a clock that's set back could reopen the event,
@@ -152,7 +155,10 @@ fn approve(caller: SignedIn<Text>, request: Request, id: Str) -> Response {
     }
 
     booking = access.booking(state, viewer, approved.event)
-    event = booking.event.with_late_change(change) catch refusal { fail events.explain(refusal) }
+    event = booking.event.with_late_change(change) catch refusal {
+      fail event_routes.explain(refusal)
+    }
+
     state.events.put(approved.event, Private(booking.host, event))
     http.json_of(200, describe(id, approved))
   })
