@@ -9,10 +9,11 @@ import server/verbs { Verbs }
 import ./access
 import ./event { DaysLater, Event, is_days_after, Refusal }
 import ./meals { Count, Meals, Party }
+import ./name { NewName }
 import ./paging
 import ./role { Role }
 import ./schedule { is_too_far_ahead, Schedule, Stage }
-import ./state { database, event_in, NewName, State }
+import ./state { database, event_in, State }
 
 pub fn add_routes(edit router: http.Router<Text>) {
   router.write("POST /events", book)

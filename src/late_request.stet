@@ -1,8 +1,8 @@
 // A request to change something that a cutoff has closed.
 import ./difference { Difference }
 import ./event { Part }
+import ./name { Name }
 import ./promises
-import ./state { Name }
 
 // For each part of an event, counting those that are settled.
 pub const max_per_part = 100

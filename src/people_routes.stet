@@ -7,9 +7,10 @@ import server/http { Created, Reply, Request, Response, SignedIn }
 import server/saved_state { Tx }
 import server/verbs { Verbs }
 import ./access
+import ./name { NewName }
 import ./paging
 import ./role { Role }
-import ./state { database, NewName, Person, State }
+import ./state { database, Person, State }
 
 pub fn add_routes(edit router: http.Router<Text>) {
   router.write("POST /people", add)

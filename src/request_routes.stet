@@ -11,8 +11,9 @@ import ./difference { Difference, MealChanges, Shift }
 import ./event { LateChange, Part }
 import ./event_routes
 import ./late_request { Decision, LateRequest, Status }
+import ./name { NewName }
 import ./paging { PageSize }
-import ./state { database, event_in, NewName, request_in, State }
+import ./state { database, event_in, request_in, State }
 
 pub fn add_routes(edit router: http.Router<Text>) {
   router.write("POST /events/:id/guests/requests", ask_for_guests)

@@ -7,16 +7,9 @@ import server/saved_state { Tx }
 import server/store
 import ./event { Event }
 import ./late_request { LateRequest }
+import ./name { Name }
 import ./promises { Change }
 import ./role { Role }
-
-// A name or a reason as it's saved. One from an earlier version may hold control characters.
-pub type Name = Text
-  where 1 <= it.char_count() <= 200 and not it.is_blank(),
-    "must have 1 to 200 characters, and not be blank"
-
-// One that a caller sends.
-pub type NewName = Name where not it.has_controls(), "must not hold control characters"
 
 // A host or a member of the kitchen staff. Coordinators come from a setting, and aren't stored.
 pub data Person { name: Name, role: Role, token_hash: Text? } where role is not :coordinator
