@@ -28,16 +28,18 @@ pub type Part = guests | staff
 // What an approved request did to its event. `request` is its id.
 pub data LateChange { request: Text, at: Moment, part: Part, difference: Difference }
 
+// Why a booking, a revision or a change of times is refused.
 pub type Refusal =
   | cutoff_in_past
   | cutoff_passed
   | start_in_past
   | count_closed
   | diets_closed
-  | not_late
-  | does_not_fit
   | too_far_ahead
   | already_started
+
+// Why a late request can't be made, or can't be approved.
+pub type RequestRefusal = not_late | does_not_fit
 
 // A new event has nobody in it, until its host sends a count.
 pub fn Event.book(name: Str, schedule: Schedule, now: Moment) -> Event {
@@ -141,9 +143,9 @@ spec fn Event.is_late(self, part: Part, difference: Difference, now: Moment) -> 
 // Fails unless a late request may be made for this difference.
 pub fn Event.check_request(self, part: Part, difference: Difference, now: Moment) {
   claim if not @is_late(part, difference, now) {
-    fails Refusal.not_late
+    fails RequestRefusal.not_late
   } else if not difference.fits(@party(part)) {
-    fails Refusal.does_not_fit
+    fails RequestRefusal.does_not_fit
   } else {
     succeeds
   }
@@ -154,8 +156,8 @@ pub fn Event.check_request(self, part: Part, difference: Difference, now: Moment
     :diets_closed => difference.meals != MealChanges {}
   }
 
-  if not changes_what_is_closed { fail Refusal.not_late }
-  if difference.added_to(@party(part)) is none { fail Refusal.does_not_fit }
+  if not changes_what_is_closed { fail RequestRefusal.not_late }
+  if difference.added_to(@party(part)) is none { fail RequestRefusal.does_not_fit }
 }
 
 // Adds an approved difference to its part as that now stands, whatever is closed.
@@ -178,7 +180,7 @@ pub fn Event.with_late_change(self, change: LateChange) -> Event {
     result.stage == @at(change.at).stage and result.schedule == @schedule
   }
 
-  party = change.difference.added_to(@party(change.part)) else fail Refusal.does_not_fit
+  party = change.difference.added_to(@party(change.part)) else fail RequestRefusal.does_not_fit
   current = @at(change.at)
   late_changes = @late_changes + [change]
   match change.part {

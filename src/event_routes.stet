@@ -77,18 +77,13 @@ fn describe(id: Str, host: Str, event: Event) -> EventResponse {
   }
 }
 
-pub fn explain(refusal: Refusal) -> error.Error {
+fn explain(refusal: Refusal) -> error.Error {
   match refusal {
     :cutoff_in_past => error.new(422, "a cutoff has to be in the future", code: "cutoff_in_past")
     :cutoff_passed => error.conflict("a cutoff that has passed can't move", code: "cutoff_passed")
     :start_in_past => error.new(422, "a new start has to be in the future", code: "start_in_past")
     :count_closed => error.conflict("the guest count is closed", code: "count_closed")
     :diets_closed => error.conflict("meals are closed", code: "diets_closed")
-    :not_late => error.conflict("that changes nothing that's closed", code: "not_late")
-    :does_not_fit => error.conflict(
-      "that would take a diet below 0, or the count above 1,000,000",
-      code: "does_not_fit",
-    )
     :too_far_ahead =>
       error.new(422, "an event has to start before the year 10000 in UTC", code: "too_far_ahead")
     :already_started =>

@@ -8,8 +8,7 @@ import server/store
 import server/verbs { Verbs }
 import ./access
 import ./difference { Difference, MealChanges, Shift }
-import ./event { LateChange, Part }
-import ./event_routes
+import ./event { LateChange, Part, RequestRefusal }
 import ./late_request { Decision, LateRequest, Status }
 import ./name { NewName }
 import ./paging { PageSize }
@@ -58,6 +57,16 @@ fn describe(id: Str, asked: LateRequest) -> RequestResponse {
     asked_at: asked.asked_at,
     settled_at: asked.settled_at,
     settled_by: asked.settled_by.map(by => access.coordinator_name(by)),
+  }
+}
+
+fn explain(refusal: RequestRefusal) -> error.Error {
+  match refusal {
+    :not_late => error.conflict("that changes nothing that's closed", code: "not_late")
+    :does_not_fit => error.conflict(
+      "that would take a diet below 0, or the count above 1,000,000",
+      code: "does_not_fit",
+    )
   }
 }
 
@@ -120,9 +129,7 @@ fn make_request(
 
   booking = access.booking(state, viewer, event_id)
   wanted = new.difference()
-  booking.event.check_request(part, wanted, tx.now) catch refusal {
-    fail event_routes.explain(refusal)
-  }
+  booking.event.check_request(part, wanted, tx.now) catch refusal { fail explain(refusal) }
 
   check_room(state, event_id, part)
 
@@ -156,9 +163,7 @@ fn approve(caller: SignedIn<Text>, request: Request, id: Str) -> Response {
     }
 
     booking = access.booking(state, viewer, approved.event)
-    event = booking.event.with_late_change(change) catch refusal {
-      fail event_routes.explain(refusal)
-    }
+    event = booking.event.with_late_change(change) catch refusal { fail explain(refusal) }
 
     state.events.put(approved.event, Private(booking.host, event))
     http.json_of(200, describe(id, approved))
