@@ -1,4 +1,4 @@
-// The routes by which late changes are asked for and settled.
+// The routes by which late changes are asked for and settled. Here `request` is always a late one.
 import error
 import json { Json }
 import server/http { Created, Reply, Request, Response, SignedIn }
@@ -39,24 +39,24 @@ pub data RequestResponse {
 
 RequestResponse is Json { writes_null = true }
 
-fn describe(id: Str, asked: LateRequest) -> RequestResponse {
-  claim result.id == id and result.event == asked.event and result.part == asked.part
-  claim result.count_change == asked.difference.count
-  claim result.meal_changes == asked.difference.meals
-  claim result.reason == asked.reason and result.status == asked.status
-  claim result.asked_at == asked.asked_at and result.settled_at == asked.settled_at
+fn describe(id: Str, request: LateRequest) -> RequestResponse {
+  claim result.id == id and result.event == request.event and result.part == request.part
+  claim result.count_change == request.difference.count
+  claim result.meal_changes == request.difference.meals
+  claim result.reason == request.reason and result.status == request.status
+  claim result.asked_at == request.asked_at and result.settled_at == request.settled_at
 
   RequestResponse {
     id,
-    event: asked.event,
-    part: asked.part,
-    count_change: asked.difference.count,
-    meal_changes: asked.difference.meals,
-    reason: asked.reason,
-    status: asked.status,
-    asked_at: asked.asked_at,
-    settled_at: asked.settled_at,
-    settled_by: asked.settled_by.map(by => access.coordinator_name(by)),
+    event: request.event,
+    part: request.part,
+    count_change: request.difference.count,
+    meal_changes: request.difference.meals,
+    reason: request.reason,
+    status: request.status,
+    asked_at: request.asked_at,
+    settled_at: request.settled_at,
+    settled_by: request.settled_by.map(by => access.coordinator_name(by)),
   }
 }
 
@@ -80,14 +80,24 @@ fn NewRequest.difference(self) -> Difference {
   )
 }
 
-fn ask_for_guests(caller: SignedIn<Text>, request: Request, id: Str, new: NewRequest) -> Response {
-  database.write(request, caller, (state, tx) => {
+fn ask_for_guests(
+  caller: SignedIn<Text>,
+  http_request: Request,
+  id: Str,
+  new: NewRequest,
+) -> Response {
+  database.write(http_request, caller, (state, tx) => {
     make_request(edit state, edit tx, access.writer_for(tx, :revise_guests), id, :guests, new)
   })
 }
 
-fn ask_for_staff(caller: SignedIn<Text>, request: Request, id: Str, new: NewRequest) -> Response {
-  database.write(request, caller, (state, tx) => {
+fn ask_for_staff(
+  caller: SignedIn<Text>,
+  http_request: Request,
+  id: Str,
+  new: NewRequest,
+) -> Response {
+  database.write(http_request, caller, (state, tx) => {
     make_request(edit state, edit tx, access.writer_for(tx, :plan_event), id, :staff, new)
   })
 }
@@ -128,9 +138,8 @@ fn make_request(
   }
 
   booking = access.booking(state, viewer, event_id)
-  wanted = new.difference()
-  booking.event.check_request(part, wanted, tx.now) catch refusal { fail explain(refusal) }
-
+  difference = new.difference()
+  booking.event.check_request(part, difference, tx.now) catch refusal { fail explain(refusal) }
   check_room(state, event_id, part)
 
   // The cutoff is saved with the request. Otherwise a clock that's set back could reopen the event,
@@ -138,21 +147,14 @@ fn make_request(
   state.events.put(event_id, Private(booking.host, booking.event.at(tx.now)))
 
   id = tx.new_id()
-  asked = LateRequest {
-    event: event_id,
-    part,
-    difference: wanted,
-    reason: new.reason,
-    asked_at: tx.now,
-  }
-
-  state.requests.insert(id, Private(tx.user_id, asked))
-  Created(describe(id, asked)).respond()
+  request = LateRequest { event: event_id, part, difference, reason: new.reason, asked_at: tx.now }
+  state.requests.insert(id, Private(tx.user_id, request))
+  Created(describe(id, request)).respond()
 }
 
 // If the request no longer fits, the whole change fails, and so it stays pending.
-fn approve(caller: SignedIn<Text>, request: Request, id: Str) -> Response {
-  database.write(request, caller, (state, tx) => {
+fn approve(caller: SignedIn<Text>, http_request: Request, id: Str) -> Response {
+  database.write(http_request, caller, (state, tx) => {
     viewer = access.writer_for(tx, :decide_request)
     approved = settle(edit state, viewer, id, :approve(tx.user_id), tx.now)
     change = LateChange {
@@ -170,15 +172,15 @@ fn approve(caller: SignedIn<Text>, request: Request, id: Str) -> Response {
   })
 }
 
-fn decline(caller: SignedIn<Text>, request: Request, id: Str) -> Response {
-  database.write(request, caller, (state, tx) => {
+fn decline(caller: SignedIn<Text>, http_request: Request, id: Str) -> Response {
+  database.write(http_request, caller, (state, tx) => {
     viewer = access.writer_for(tx, :decide_request)
     http.json_of(200, describe(id, settle(edit state, viewer, id, :decline(tx.user_id), tx.now)))
   })
 }
 
-fn withdraw(caller: SignedIn<Text>, request: Request, id: Str) -> Response {
-  database.write(request, caller, (state, tx) => {
+fn withdraw(caller: SignedIn<Text>, http_request: Request, id: Str) -> Response {
+  database.write(http_request, caller, (state, tx) => {
     viewer = access.writer_for(tx, :withdraw_request)
     http.json_of(200, describe(id, settle(edit state, viewer, id, :withdraw, tx.now)))
   })
@@ -199,8 +201,8 @@ fn settle(
   settled
 }
 
-fn show(caller: SignedIn<Text>, request: Request, id: Str) -> RequestResponse {
-  database.read(request, state => request_reply(state, caller, id))
+fn show(caller: SignedIn<Text>, http_request: Request, id: Str) -> RequestResponse {
+  database.read(http_request, state => request_reply(state, caller, id))
 }
 
 pub fn request_reply(state: State, caller: SignedIn<Text>, id: Str) -> RequestResponse {
@@ -213,66 +215,71 @@ pub fn request_reply(state: State, caller: SignedIn<Text>, id: Str) -> RequestRe
   describe(id, access.filing(state, access.viewer_for(caller, :see_request), id).request)
 }
 
-data Wanted is http.Query { status: Status?, event: Text?, cursor: Text = "", limit: PageSize = 50 }
+data RequestsQuery is http.Query {
+  status: Status?,
+  event: Text?,
+  cursor: Text = "",
+  limit: PageSize = 50,
+}
 
-fn Wanted.matches(self, asked: LateRequest) -> Bool {
-  (@status is none or @status == asked.status) and (@event is none or @event == asked.event)
+fn RequestsQuery.matches(self, request: LateRequest) -> Bool {
+  (@status is none or @status == request.status) and (@event is none or @event == request.event)
 }
 
 data RequestsResponse { requests: List<RequestResponse>, next: Text? }
 RequestsResponse is Json { writes_null = true }
 
-fn list(caller: SignedIn<Text>, request: Request, wanted: Wanted) -> RequestsResponse {
-  database.read(request, state => list_reply(state, caller, wanted))
+fn list(caller: SignedIn<Text>, http_request: Request, query: RequestsQuery) -> RequestsResponse {
+  database.read(http_request, state => list_reply(state, caller, query))
 }
 
-fn list_reply(state: State, caller: SignedIn<Text>, wanted: Wanted) -> RequestsResponse {
+fn list_reply(state: State, caller: SignedIn<Text>, query: RequestsQuery) -> RequestsResponse {
   claim if succeeds {
     every listed in result.requests {
       state.requests.row(listed.id) is some(row)
         and access.sees_request(caller.id, caller.role, row)
         and listed == describe(listed.id, request_in(row))
-        and wanted.matches(request_in(row))
+        and query.matches(request_in(row))
     }
   }
 
-  page = page_for(state, access.viewer_for(caller, :see_request), wanted)
+  page = page_for(state, access.viewer_for(caller, :see_request), query)
   RequestsResponse { requests: page.items.map(it => describe(it.id, it.request)), next: page.next }
 }
 
 data Match { id: Text, request: LateRequest }
 
 // Each of these walks is in order of id, which is oldest first. An index only makes it shorter.
-fn page_for(state: State, viewer: access.Viewer, wanted: Wanted) -> store.Page<Match> {
+fn page_for(state: State, viewer: access.Viewer, query: RequestsQuery) -> store.Page<Match> {
   claim every found in result.items {
     state.requests.row(found.id) is some(row)
-      and match_for(viewer, wanted, found.id, row) == some(found)
+      and match_for(viewer, query, found.id, row) == some(found)
   }
 
-  Wanted { cursor, limit, .. } = wanted
-  if wanted.event is some(event) {
+  RequestsQuery { cursor, limit, .. } = query
+  if query.event is some(event) {
     rows = state.requests.all_with_key(it => it.event, event)
-    rows.page(cursor, limit, (id, stored) => match_for(viewer, wanted, id, stored))
+    rows.page(cursor, limit, (id, stored) => match_for(viewer, query, id, stored))
   } else if viewer.only_host() is some(host) {
     rows = state.requests.all_with_key(it => it.asker, host)
-    rows.page(cursor, limit, (id, stored) => match_for(viewer, wanted, id, stored))
-  } else if wanted.status is some(status) {
+    rows.page(cursor, limit, (id, stored) => match_for(viewer, query, id, stored))
+  } else if query.status is some(status) {
     rows = state.requests.all_with_key(it => it.status, status.name)
-    rows.page(cursor, limit, (id, stored) => match_for(viewer, wanted, id, stored))
+    rows.page(cursor, limit, (id, stored) => match_for(viewer, query, id, stored))
   } else {
     rows = state.requests.all()
-    rows.page(cursor, limit, (id, stored) => match_for(viewer, wanted, id, stored))
+    rows.page(cursor, limit, (id, stored) => match_for(viewer, query, id, stored))
   }
 }
 
 fn match_for(
   viewer: access.Viewer,
-  wanted: Wanted,
+  query: RequestsQuery,
   id: Str,
   stored: Private<LateRequest>,
 ) -> Match? {
   claim if result is some(found) { found.id == id }
 
   request = try access.read_request(viewer, stored)
-  if wanted.matches(request) { Match { id, request } } else { none }
+  if query.matches(request) { Match { id, request } } else { none }
 }
