@@ -10,7 +10,7 @@ import ./access
 import ./event { DaysLater, Event, is_days_after, Refusal }
 import ./meals { Count, Meals, Party }
 import ./name { NewName }
-import ./paging
+import ./paging { PageQuery }
 import ./role { Role }
 import ./schedule { is_too_far_ahead, Schedule, Stage }
 import ./state { database, event_in, State }
@@ -130,11 +130,11 @@ pub fn event_reply(state: State, caller: SignedIn<Text>, id: Str) -> EventRespon
 data EventsResponse { events: List<EventResponse>, next: Text? }
 EventsResponse is Json { writes_null = true }
 
-fn list(caller: SignedIn<Text>, request: Request, wanted: paging.Wanted) -> EventsResponse {
-  database.read(request, state => list_reply(state, caller, wanted))
+fn list(caller: SignedIn<Text>, request: Request, query: PageQuery) -> EventsResponse {
+  database.read(request, state => list_reply(state, caller, query))
 }
 
-fn list_reply(state: State, caller: SignedIn<Text>, wanted: paging.Wanted) -> EventsResponse {
+fn list_reply(state: State, caller: SignedIn<Text>, query: PageQuery) -> EventsResponse {
   claim if succeeds {
     every listed in result.events {
       state.events.row(listed.id) is some(row)
@@ -146,10 +146,10 @@ fn list_reply(state: State, caller: SignedIn<Text>, wanted: paging.Wanted) -> Ev
   viewer = access.viewer_for(caller, :see_event)
   page = if viewer.only_host() is some(host) {
     rows = state.events.all_by(it => it.host_and_start).under(host)
-    rows.page(wanted.cursor, wanted.limit, (id, stored) => describe_to(viewer, id, stored))
+    rows.page(query.cursor, query.limit, (id, stored) => describe_to(viewer, id, stored))
   } else {
     rows = state.events.all_by(it => it.start)
-    rows.page(wanted.cursor, wanted.limit, (id, stored) => describe_to(viewer, id, stored))
+    rows.page(query.cursor, query.limit, (id, stored) => describe_to(viewer, id, stored))
   }
 
   EventsResponse { events: page.items, next: page.next }

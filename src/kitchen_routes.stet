@@ -1,10 +1,11 @@
 // The routes from which the kitchen reads what to cook.
 import error
+import format { Flat }
 import json { Json }
 import server/http { Request, SignedIn }
 import server/verbs { Verbs }
 import ./access
-import ./paging { PageSize }
+import ./paging { PageQuery }
 import ./state { database, event_in, State }
 import ./totals { Totals }
 
@@ -28,16 +29,16 @@ pub fn totals_reply(state: State, caller: SignedIn<Text>, id: Str) -> Totals {
 }
 
 // The events that start at `from` or later, and before `until`.
-data Wanted is http.Query { from: Moment?, until: Moment?, cursor: Text = "", limit: PageSize = 50 }
+data TotalsQuery is http.Query { from: Moment?, until: Moment?, page: Flat<PageQuery> }
 
 data TotalsResponse { totals: List<Totals>, next: Text? }
 TotalsResponse is Json { writes_null = true }
 
-fn list(caller: SignedIn<Text>, request: Request, wanted: Wanted) -> TotalsResponse {
-  database.read(request, state => list_reply(state, caller, wanted))
+fn list(caller: SignedIn<Text>, request: Request, query: TotalsQuery) -> TotalsResponse {
+  database.read(request, state => list_reply(state, caller, query))
 }
 
-fn list_reply(state: State, caller: SignedIn<Text>, wanted: Wanted) -> TotalsResponse {
+fn list_reply(state: State, caller: SignedIn<Text>, query: TotalsQuery) -> TotalsResponse {
   claim if succeeds { access.sees_totals(caller.role) }
   claim if succeeds {
     every listed in result.totals {
@@ -48,10 +49,10 @@ fn list_reply(state: State, caller: SignedIn<Text>, wanted: Wanted) -> TotalsRes
 
   viewer = access.viewer_for(caller, :see_totals)
   var rows = state.events.all_by(it => it.start)
-  if wanted.from is some(from) { rows = rows.from(from) }
-  if wanted.until is some(until) { rows = rows.before(until) }
+  if query.from is some(from) { rows = rows.from(from) }
+  if query.until is some(until) { rows = rows.before(until) }
 
-  page =
-    rows.page(wanted.cursor, wanted.limit, (id, stored) => access.read_totals(viewer, id, stored))
+  PageQuery { cursor, limit } = query.page.value
+  page = rows.page(cursor, limit, (id, stored) => access.read_totals(viewer, id, stored))
   TotalsResponse { totals: page.items, next: page.next }
 }

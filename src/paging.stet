@@ -1,7 +1,7 @@
-// What every list reads from its query.
+// What every list reads from its query. One that also has filters holds this as a `Flat` field.
 import server/http
 
-pub type PageSize = Int where 1 <= it <= 200
+type PageSize = Int where 1 <= it <= 200
 
 // `cursor` is the previous page's `next`.
-pub data Wanted is http.Query { cursor: Text = "", limit: PageSize = 50 }
+pub data PageQuery is http.Query { cursor: Text = "", limit: PageSize = 50 }

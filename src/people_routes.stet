@@ -8,7 +8,7 @@ import server/saved_state { Tx }
 import server/verbs { Verbs }
 import ./access
 import ./name { NewName }
-import ./paging
+import ./paging { PageQuery }
 import ./role { Role }
 import ./state { database, Person, State }
 
@@ -44,11 +44,11 @@ fn add(caller: SignedIn<Text>, request: Request, new: NewPerson) -> Response {
 data PeopleResponse { people: List<PersonResponse>, next: Text? }
 PeopleResponse is Json { writes_null = true }
 
-fn list(caller: SignedIn<Text>, request: Request, wanted: paging.Wanted) -> PeopleResponse {
+fn list(caller: SignedIn<Text>, request: Request, query: PageQuery) -> PeopleResponse {
   database.read(request, state => {
     _ = access.viewer_for(caller, :manage_people)
     rows = state.people.all()
-    page = rows.page(wanted.cursor, wanted.limit, (id, person) => some(describe(id, person)))
+    page = rows.page(query.cursor, query.limit, (id, person) => some(describe(id, person)))
     PeopleResponse { people: page.items, next: page.next }
   })
 }
