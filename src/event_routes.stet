@@ -8,6 +8,7 @@ import server/saved_state { Tx }
 import server/verbs { Verbs }
 import ./access
 import ./event { DaysLater, Event, is_days_after, Refusal }
+import ./inputs
 import ./meals { Count, Meals, Party }
 import ./name { NewName }
 import ./paging { PageQuery }
@@ -28,6 +29,16 @@ pub fn add_routes(edit router: http.Router<Text>) {
     jobs.when_due(database, state => state.events.times(it => it.next_cutoff), State.pass_cutoffs)
   })
 }
+
+// The router can't tell src/inputs.stet what each handler reads, so this does.
+pub const takes: List<(Text, inputs.Takes)> = [
+  ("POST /events", inputs.json_body),
+  ("GET /events", inputs.query_of<PageQuery>()),
+  ("PUT /events/:id/guests", inputs.json_body),
+  ("PUT /events/:id/staff", inputs.json_body),
+  ("PUT /events/:id/schedule", inputs.json_body),
+  ("POST /events/:id/postpone", inputs.json_body),
+]
 
 // A Party as it's sent and received. One that's received may not add up.
 data Headcount is Json { count: Count, meals: Meals }

@@ -1,39 +1,33 @@
 // Refuses what a route doesn't take. The library would ignore a body or a query parameter that no
 // handler reads, so a caller who sent one would get something other than what they asked for.
 import error
+import format
 import json { Json }
 import url
 import server/http
 
-// These are the fields of the `Wanted` that each route's handler takes.
-table parameters_of(route: Str) -> List<Str> {
-  "GET /people" or "GET /events" => ["cursor", "limit"]
-  "GET /requests"                => ["status", "event", "cursor", "limit"]
-  "GET /totals"                  => ["from", "until", "cursor", "limit"]
-  _                              => []
+// What a route reads besides its path. The library doesn't tell an `http.Order` what a handler
+// reads, so each module of routes says it again, in a `takes` beside its `add_routes`. A route that
+// isn't listed takes nothing.
+pub data Takes { has_body: Bool = false, parameters: List<Text> = [] }
+
+pub const json_body = Takes { has_body: true }
+
+// The parameters are the fields of the record that the handler reads.
+pub fn query_of<T: http.Query>() -> Takes {
+  Takes { parameters: format.names_of<T, http.InQuery>().map(name => copy name) }
 }
 
-fn check_query(route: Str, target: Str) {
+const nothing = Takes {}
+
+fn check_query(taken: [Text], target: Str) {
   (_, some(query)) = target.cut('?') else return
-  taken = parameters_of(route)
   for param in url.parse_query(query) {
     if not taken.has(param.name) {
       fail error.with_field(error.bad_request("isn't a query parameter of this route"), param.name)
     }
   }
 }
-
-// Any other write takes no body, so a new one refuses its body until it's listed here.
-const routes_with_a_body = [
-  "POST /people",
-  "POST /events",
-  "PUT /events/:id/guests",
-  "PUT /events/:id/staff",
-  "PUT /events/:id/schedule",
-  "POST /events/:id/postpone",
-  "POST /events/:id/guests/requests",
-  "POST /events/:id/staff/requests",
-]
 
 data EmptyObject is Json {}
 
@@ -46,7 +40,7 @@ fn check_no_body(body: [u8]) {
 
 // The library's usual order, with these refusals after its 401 and before the route runs. The
 // health check never comes here.
-pub data Strict { max_body: Size }
+pub data Strict { max_body: Size, takes: Map<Text, Takes> }
 
 pub Strict is http.Order<Text> {
   fn answer(self, edit arrived: http.Arrived<Text>, steps: http.OrderSteps<Text>) -> http.Response {
@@ -55,9 +49,9 @@ pub Strict is http.Order<Text> {
     arrived.require_caller()
 
     method = if found.method == "HEAD" { "GET" } else { found.method }
-    route = "{method} {arrived.pattern(found)}"
-    check_query(route, arrived.request().target())
-    if found.writes and not routes_with_a_body.has(route) {
+    takes = @takes.get("{method} {arrived.pattern(found)}") else nothing
+    check_query(takes.parameters, arrived.request().target())
+    if found.writes and not takes.has_body {
       arrived.read_body(steps, @max_body)
       check_no_body(arrived.body())
     }

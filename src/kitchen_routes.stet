@@ -5,6 +5,7 @@ import json { Json }
 import server/http { Request, SignedIn }
 import server/verbs { Verbs }
 import ./access
+import ./inputs
 import ./paging { PageQuery }
 import ./state { database, event_in, State }
 import ./totals { Totals }
@@ -13,6 +14,9 @@ pub fn add_routes(edit router: http.Router<Text>) {
   router.read("GET /totals", list)
   router.read("GET /events/:id/totals", show)
 }
+
+// The router can't tell src/inputs.stet what each handler reads, so this does.
+pub const takes: List<(Text, inputs.Takes)> = [("GET /totals", inputs.query_of<TotalsQuery>())]
 
 fn show(caller: SignedIn<Text>, request: Request, id: Str) -> Totals {
   database.read(request, state => totals_reply(state, caller, id))

@@ -39,6 +39,10 @@ fn add_routes(edit router: http.Router<Text>) {
   router.health("/healthz", () => true)
 }
 
+const takes = Map.of_pairs(
+  people_routes.takes + event_routes.takes + request_routes.takes + kitchen_routes.takes
+)
+
 pub fn main() {
   system.private_file_modes()  // so that this machine's other users can't read what it saves
   host = settings.host("HOST") else "127.0.0.1"
@@ -58,7 +62,7 @@ pub fn main() {
         http.coded_errors,
         add_routes,
         store: database.upkeep(),
-        order: inputs.Strict { max_body: http_config.max_body },
+        order: inputs.Strict { max_body: http_config.max_body, takes },
       )
     })
   }

@@ -7,6 +7,7 @@ import server/http { Created, Reply, Request, Response, SignedIn }
 import server/saved_state { Tx }
 import server/verbs { Verbs }
 import ./access
+import ./inputs
 import ./name { NewName }
 import ./paging { PageQuery }
 import ./role { Role }
@@ -18,6 +19,12 @@ pub fn add_routes(edit router: http.Router<Text>) {
   router.write("POST /people/:id/token", replace_token)
   router.write("DELETE /people/:id/token", revoke_token)
 }
+
+// The router can't tell src/inputs.stet what each handler reads, so this does.
+pub const takes: List<(Text, inputs.Takes)> = [
+  ("POST /people", inputs.json_body),
+  ("GET /people", inputs.query_of<PageQuery>()),
+]
 
 data PersonResponse is Json { id: Text, name: Text, role: Role, has_token: Bool }
 

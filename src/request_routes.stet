@@ -10,6 +10,7 @@ import server/verbs { Verbs }
 import ./access
 import ./difference { Difference, MealChanges, Shift }
 import ./event { LateChange, Part, RequestRefusal }
+import ./inputs
 import ./late_request { Decision, LateRequest, Status }
 import ./name { NewName }
 import ./paging { PageQuery }
@@ -24,6 +25,13 @@ pub fn add_routes(edit router: http.Router<Text>) {
   router.read("GET /requests", list)
   router.read("GET /requests/:id", show)
 }
+
+// The router can't tell src/inputs.stet what each handler reads, so this does.
+pub const takes: List<(Text, inputs.Takes)> = [
+  ("POST /events/:id/guests/requests", inputs.json_body),
+  ("POST /events/:id/staff/requests", inputs.json_body),
+  ("GET /requests", inputs.query_of<RequestsQuery>()),
+]
 
 pub data RequestResponse {
   id: Text,
