@@ -132,7 +132,7 @@ gets `does_not_fit` and the request stays pending. The totals' `late_changes` ha
 
 ## What's proved and what's tested
 
-Proved of every route and job, and also checked on each change before it's saved (src/state.stet):
+Proved of every route and job, and also checked on each change before it's saved (src/rules.stet):
 - The guarantee is the guest count at the first cutoff. It never changes afterward, and its event
   can't be removed.
 - From the second cutoff on, the guest count changes only when a pending request for that event is

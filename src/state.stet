@@ -1,5 +1,7 @@
-// The stored data, and the rules that every change to it has to pass. Each change is synced to disk
+// The stored data. Each change to it has to pass the rules in rules.stet, and is synced to disk
 // before its response is sent.
+part rules
+
 import error
 import time
 import server/private_rows { Private }
@@ -87,213 +89,20 @@ pub State is saved_state.Stored {
   }
 
   fn rules(before: State, after: State, edit tx: Tx) {
-    State { people, events, requests } = after  // A new table won't compile until it's listed here.
-    by_coordinator = tx.role == Role.coordinator.rank
+    // A new table won't compile until it's listed here.
+    State { people: _, events: _, requests: _ } = after
 
-    people_managed = people.all_changes(before.people, (_, _, _) => by_coordinator)
-    kept_people = tx.keeps_rule("only a coordinator changes people", people_managed)
-    proved require kept_people
+    write = Write { before, after, now: tx.now, user_id: tx.user_id, rank: tx.role }
+    rules_for_people(write, edit tx)
+    rules_for_events(write, edit tx)
+    rules_for_requests(write, edit tx)
+    rules_for_approvals(write, edit tx)
 
-    // So an event's host is always there, and is always a host.
-    people_stay = people.all_changes(before.people, (_, old_row, new_row) => {
-      was = old_row else return true
-      new_row?.role == was.role
-    })
-
-    kept_on = tx.keeps_rule("a person is never deleted, and keeps their role", people_stay)
-    proved require kept_on
-
-    booked_properly = events.all_changes(before.events, (_, old_row, new_row) => {
-      row = new_row else return true
-      if old_row is some(was) { return row.owner == was.owner }
-      event = open(row)
-      by_coordinator
-        and people.get(row.owner)?.role == Role.host
-        and event.stage is :open
-        and event.schedule.guarantee_at > tx.now
-    })
-
-    kept_booking =
-      tx.keeps_rule("a coordinator books an event for a host, who keeps it", booked_properly)
-    proved require kept_booking
-
-    // Guests who came with a booking could become the guarantee, though the host never sent them.
-    booked_empty = events.all_changes(before.events, (_, old_row, new_row) => {
-      (none, some(row)) = (old_row, new_row) else return true
-      open(row).guests.count == 0
-    })
-
-    kept_empty = tx.keeps_rule("a new event has no guests", booked_empty)
-    proved require kept_empty
-
-    removed_in_time = events.all_changes(before.events, (_, old_row, new_row) => {
-      (some(was), none) = (old_row, new_row) else return true
-      event = open(was)
-      by_coordinator and event.guarantee is none and tx.now < event.schedule.guarantee_at
-    })
-
-    kept_removal =
-      tx.keeps_rule("only a coordinator removes an event, and only an open one", removed_in_time)
-    proved require kept_removal
-
-    name_holds = all_revisions(before, after, tx.now, (_, it) => it.keeps_name())
-    kept_name = tx.keeps_rule("an event keeps its name", name_holds)
-    proved require kept_name
-
-    guarantee_holds = all_revisions(before, after, tx.now, (_, it) => it.keeps_guarantee())
-    kept_guarantee =
-      tx.keeps_rule("the guarantee is the count at the first cutoff", guarantee_holds)
-    proved require kept_guarantee
-
-    closed_holds = all_revisions(before, after, tx.now, (_, it) => it.keeps_what_is_closed())
-    kept_closed = tx.keeps_rule("what's closed moves only by a late change", closed_holds)
-    proved require kept_closed
-
-    cutoffs_hold = all_revisions(before, after, tx.now, (_, it) => it.keeps_cutoffs())
-    kept_cutoffs = tx.keeps_rule("a cutoff is never backdated or reopened", cutoffs_hold)
-    proved require kept_cutoffs
-
-    roles_hold = all_revisions(before, after, tx.now, (host, it) => {
-      it.keeps_to_roles(by_host: tx.user_id == host, by_coordinator)
-    })
-
-    kept_roles = tx.keeps_rule("each part of an event is changed by its own role", roles_hold)
-    proved require kept_roles
-
-    // RFC 3339 has no later years, and one time that a client can't parse spoils a whole list. A
-    // start is its event's last time. An older row may keep a later one until its schedule changes.
-    times_fit = events.all_new_values(
-      before.events,
-      row => open(row).schedule,
-      schedule => schedule.starts_at.ms() <= time.max_millis,
-    )
-
-    kept_times = tx.keeps_rule("no time is set after the year 9999", times_fit)
-    proved require kept_times
-
-    // A banquet whose start was backdated would leave the kitchen's list without being served.
-    starts_ahead = events.all_new_values(
-      before.events,
-      row => open(row).schedule.starts_at,
-      starts_at => starts_at > tx.now,
-    )
-
-    kept_starts = tx.keeps_rule("no start is set in the past", starts_ahead)
-    proved require kept_starts
-
-    asked_properly = requests.all_changes(before.requests, (_, old_row, new_row) => {
-      (none, some(row)) = (old_row, new_row) else return true
-      request = open(row)
-      may_ask = match request.part {
-        :guests => events.get(request.event) is some(event) and event.owner == tx.user_id
-        :staff => by_coordinator
-      }
-
-      may_ask
-        and row.owner == tx.user_id
-        and request.status is :pending
-        and request.asked_at == tx.now
-    })
-
-    kept_asking =
-      tx.keeps_rule("a request starts pending, and comes from its part's role", asked_properly)
-    proved require kept_asking
-
-    // So a request's event has its guarantee, and can't be removed.
-    asked_late = requests.all_changes(before.requests, (_, old_row, new_row) => {
-      (none, some(row)) = (old_row, new_row) else return true
-      request = open(row)
-      events.get(request.event) is some(event) and promises.is_late(request, open(event))
-    })
-
-    kept_late = tx.keeps_rule("a request is for something that's saved as closed", asked_late)
-    proved require kept_late
-
-    requests_stay = requests.all_changes(before.requests, (_, old_row, new_row) => {
-      was = old_row else return true
-      new_row is some(row)
-        and row.owner == was.owner
-        and promises.keeps_wording(open(was), open(row))
-    })
-
-    kept_requests = tx.keeps_rule("a request is never erased or reworded", requests_stay)
-    proved require kept_requests
-
-    settled_once = requests.all_old_rows(before.requests, row => open(row).status is :pending)
-    kept_settled = tx.keeps_rule("a request that's settled never changes", settled_once)
-    proved require kept_settled
-
-    settled_properly = requests.all_changes(before.requests, (_, old_row, new_row) => {
-      (some(_), some(row)) = (old_row, new_row) else return true
-      request = open(row)
-      may_settle = match request.status {
-        :approved | :declined => by_coordinator and request.settled_by == tx.user_id
-        :withdrawn => tx.role == Role.host.rank and row.owner == tx.user_id
-        :pending => false
-      }
-
-      may_settle and request.settled_at == tx.now
-    })
-
-    kept_settling =
-      tx.keeps_rule("a coordinator decides a request, or its host withdraws it", settled_properly)
-    proved require kept_settling
-
-    exactness_holds = all_revisions(before, after, tx.now, (_, it) => it.follows_its_late_change())
-    kept_exact =
-      tx.keeps_rule("an event moves by exactly the late change that it gains", exactness_holds)
-    proved require kept_exact
-
-    // The request was pending until this change, so it can't be used twice.
-    changes_approved = events.all_changes(before.events, (id, old_row, new_row) => {
-      event = open(new_row else return true)
-      was = old_row else return event.late_changes.is_empty()
-      if event.late_changes == open(was).late_changes { return true }
-
-      added = event.late_changes.last() else return false
-      asked = open(before.requests.get(added.request) else return false)
-      settled = open(requests.get(added.request) else return false)
-      asked.status is :pending
-        and settled.status is :approved
-        and (asked.event == id
-          and asked.part == added.part
-          and asked.difference == added.difference)
-    })
-
-    kept_approved =
-      tx.keeps_rule("a late change is the request that's just been approved", changes_approved)
-    proved require kept_approved
-
-    approvals_applied = requests.all_changes(before.requests, (id, _, new_row) => {
-      request = open(new_row else return true)
-      if request.status is not :approved { return true }
-
-      earlier = open(before.events.get(request.event) else return false).late_changes
-      latest = open(events.get(request.event) else return false).late_changes
-      latest.size > earlier.size and latest.last() is some(added) and added.request == id
-    })
-
-    kept_applied = tx.keeps_rule("an approval takes effect on its event", approvals_applied)
-    proved require kept_applied
-
-    // Printing one could take over a reader's terminal. An older row may have one, and keeps it.
-    text_is_plain = people.all_new_values(before.people, row => row.name, it => is_plain(it))
-      and events.all_new_values(before.events, row => open(row).name, it => is_plain(it))
-      and requests.all_new_values(before.requests, row => open(row).reason, it => is_plain(it))
-
-    kept_plain = tx.keeps_rule("no new name or reason holds a control character", text_is_plain)
-    proved require kept_plain
+    // This rule is about all three tables. It stays here because a function passes on its helpers'
+    // `proved require` lines, to be proved of each route, only if it has one of its own.
+    kept = tx.keeps_rule("no new name or reason holds a control character", write.text_is_plain())
+    proved require kept
   }
-}
-
-fn is_plain(text: Str) -> Bool { not text.has_controls() }
-
-// Whether `rule` holds for each event that was edited. It's also given the event's host.
-fn all_revisions(before: State, after: State, now: Moment, rule: fn(Str, Change) -> Bool) -> Bool {
-  after.events.all_changes(before.events, (_, old_row, new_row) => {
-    (some(was), some(row)) = (old_row, new_row) else return true
-    rule(was.owner, Change { before: open(was), after: open(row), now })
-  })
 }
 
 // The event in a row, for claims. Code has to ask access.stet.
