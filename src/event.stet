@@ -266,6 +266,8 @@ pub fn Event.postponed(self, days: DaysLater, now: Moment) -> Event {
   delay = 24h * days
   Schedule { guarantee_at, count_closes_at, diets_close_at, starts_at } = @schedule
   if now >= starts_at { fail Refusal.already_started }
+
+  // No handler can check this start, as it does one that's sent, because it's only known here.
   if is_too_far_ahead(starts_at + delay) { fail Refusal.too_far_ahead }
 
   current = @at(now)

@@ -126,9 +126,13 @@ test "a postponement fixes a guarantee that was due, but hadn't been saved" {
   expect gala().postponed(1, hour(10)).with_guests(party(50), hour(11)).guarantee == 100
 }
 
-// An earlier version could save such an event.
+// A Moment ends this many microseconds after 1970, and a sum that would pass that stops there.
+const end_of_time = 1 << 59
+
+// Such an event could be saved before starts were limited to the year 9999. Adding days to its
+// times would run them together, so it has to be refused before a Schedule is made of them.
 test "an event at the very end of time can't be postponed" {
-  last = (1 << 59) / 1h.micros()
+  last = end_of_time / 1h.micros()
   event = Event.book("Gala", cutoffs(last - 3, last - 2, last - 1), hour(0))
   expect event.postponed(each(1, 365), hour(0)) fails :too_far_ahead
 }

@@ -102,6 +102,8 @@ fn explain(refusal: Refusal) -> error.Error {
   }
 }
 
+// A schedule that's sent is checked by its handler, since this refusal comes ahead of a 404 and of
+// any from an Event. `Event.postponed` has its own check, since its start comes from the saved one.
 fn check_year(schedule: Schedule) {
   if is_too_far_ahead(schedule.starts_at) { fail explain(:too_far_ahead) }
 }

@@ -83,6 +83,8 @@ test "a revision that's wrong in any part changes nothing" {
     ann = add_person("ann", "host")
     event = venue.book(ann)
     before = ann.client.put("{event}/guests", revision(10)).body
+
+    // The most that a Size holds, so that adding up the meals is tried at its limit.
     largest = 1 << 56
 
     for (client, path) in [(ann.client, "{event}/guests"), (coordinator(), "{event}/staff")] {

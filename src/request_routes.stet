@@ -126,6 +126,9 @@ fn make_request(
   part: Part,
   new: NewRequest,
 ) -> Response {
+  // It edits `tx` only to get an id. No proof needs this claim, but the claims below and the
+  // store's rules read `tx` as it's left, so it shows that they go by the call's own time and
+  // caller.
   claim tx.now == old tx.now and tx.user_id == old tx.user_id and tx.role == old tx.role
 
   // Asking changes no event, except to save the cutoffs that this one has passed.
@@ -137,7 +140,8 @@ fn make_request(
       and identical(event_in(row), event_in(was).at(tx.now))
   }
 
-  // The only reason that it saves is the one that was sent.
+  // The only reason that it saves is the one that was sent. The proof of the store's rule against
+  // control characters needs this, to know that the reason was read as a NewName.
   claim if succeeds {
     every id: Text {
       if state.requests.row(id) is some(row) and (old state).requests.row(id) is none {
