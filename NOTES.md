@@ -40,8 +40,7 @@
 - An event whose host has sent no count by the first cutoff has a guarantee of 0.
 - Sending the guests, the staff plates or the start that's already there succeeds at any stage, even
   once that start has gone by.
-- The revision or schedule that's saved last stands, and `If-Match` is ignored.
-- A cutoff that's still ahead may be moved to any time that's still ahead, and the host isn't told.
+- A host isn't told when a cutoff moves, even if it's brought forward to a moment from now.
 - `starts_at` may be changed at any stage, to a time that's still ahead and isn't before
   `diets_close_at`.
 - Every coordinator manages every event, and all kitchen staff see every event's totals.

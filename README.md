@@ -1,43 +1,95 @@
 # Banquet Headcount Lock
 
-An HTTP service where banquet hosts revise guest counts and diets until staged cutoffs, while the
-venue keeps meal totals and the guaranteed minimum straight.
+This is an HTTP service for a venue that holds banquets. Guest lists keep shifting while the venue has
+food to order, so it lets hosts revise their numbers until a series of cutoffs, and keeps the
+kitchen's totals and the bill straight.
 
-| Stage | Begins at | Guarantee | Guest count | Diets and staff plates |
-|-|-|-|-|-|
-| `open` | booking | none yet | may change | may change |
-| `guaranteed` | `guarantee_at` | the count at that moment | may change | may change |
-| `count_closed` | `count_closes_at` | fixed | closed | may change |
-| `diets_closed` | `diets_close_at` | fixed | closed | closed |
+Three kinds of people use it, and each signs in with a token:
+- **Coordinators** work for the venue. They add the other people, book events and set their cutoffs.
+  They also order the **staff plates**, which are the meals for people who work the event. Those are
+  cooked, but never billed.
+- **Hosts** say how many guests are coming to their own events, and how many of them have each diet.
+- **Kitchen staff** read how many meals of each diet to cook, for the guests and the staff together.
+
+Everyone has exactly one meal, so a revision is refused unless its meals add up to its count. The
+diets are `standard`, `vegetarian`, `vegan`, `gluten_free`, `halal` and `kosher`.
+
+An event is `open` when it's booked, and each of its three cutoffs moves it to the next stage:
+1. At `guarantee_at` it becomes `guaranteed`. The guest count at that moment is the **guarantee**,
+   which is the least that the host pays for. The count may still change, and the host is billed for
+   whichever is greater.
+2. At `count_closes_at` it becomes `count_closed`. The guest count is now closed, but guests may
+   still change diets, and staff plates may change.
+3. At `diets_close_at` it becomes `diets_closed`, and every meal is closed, including staff plates.
 
 What's closed changes only by a late request that a coordinator approves. Coordinators may also move
-a cutoff that's still ahead. The diets are `standard`, `vegetarian`, `vegan`, `gluten_free`, `halal`
-and `kosher`. NOTES.md has the finer rules.
+a cutoff that's still ahead, or postpone the whole banquet. NOTES.md has the finer rules.
 
 ## Running it
 
+Run these commands in bash, from the top of this folder. They need `stet`, `openssl`, `jq` and `curl`
+7.82 or later. The first few build the server, start it with one coordinator, cora, and print `ok`
+once it's listening:
+
     stet build
-    export CORA=$(openssl rand -hex 16)
-    COORDINATOR_TOKENS=cora:$CORA tmp/main &
+    CORA=$(openssl rand -hex 16)
+    COORDINATOR_TOKENS=cora:$CORA tmp/main >server.log 2>&1 &
+    SERVER=$!
+    curl -s --retry 10 --retry-connrefused 127.0.0.1:8080/healthz; echo
 
-`COORDINATOR_TOKENS` lists each coordinator as `name:token`, with commas between them. `HOST` and
-`PORT` say where to listen (127.0.0.1:8080), and `DATA` is the folder for the data (`data`).
-Data from before late requests opens as it is. That version won't start on it once a request has
-been made, so take a backup first if you may go back.
-
-Once it's listening, this adds a host, books their event, and fills it in:
+Next, cora adds a host and a cook, and books the host's gala. These print nothing, since the replies
+are kept for their ids and tokens:
 
     call() { curl -s -H "Authorization: Bearer $1" -X "$2" "127.0.0.1:8080$3" ${4:+--json "$4"}; }
 
     ANN=$(call $CORA POST /people '{"name": "Ann", "role": "host"}')
+    KIT=$(call $CORA POST /people '{"name": "Kit", "role": "kitchen"}')
     EVENT=$(call $CORA POST /events '{"name": "Spring gala", "host": '$(jq .id <<<"$ANN")',
       "schedule": {"guarantee_at": "2040-05-01T12:00:00Z", "count_closes_at": "2040-05-08T12:00:00Z",
         "diets_close_at": "2040-05-12T12:00:00Z", "starts_at": "2040-05-15T18:00:00Z"}}' | jq -r .id)
 
+Ann sends her 100 guests, and cora orders 8 staff plates. Each gets the whole event back, and `jq`
+picks out a few of its fields. There's no guarantee yet, because the first cutoff is still ahead:
+
     call $(jq -r .token <<<"$ANN") PUT /events/$EVENT/guests \
-      '{"count": 100, "meals": {"standard": 90, "vegan": 10}}'
-    call $CORA PUT /events/$EVENT/staff '{"count": 8, "meals": {"standard": 8}}'
-    call $CORA GET /events/$EVENT/totals
+      '{"count": 100, "meals": {"standard": 90, "vegan": 10}}' | jq -c '{stage, guarantee}'
+    # {"stage":"open","guarantee":null}
+
+    call $CORA PUT /events/$EVENT/staff '{"count": 8, "meals": {"standard": 8}}' |
+      jq -c '{billable_guests}'
+    # {"billable_guests":100}
+
+Kit reads the totals, and has 108 meals to cook:
+
+    call $(jq -r .token <<<"$KIT") GET /events/$EVENT/totals | jq -c '.total_meals, .meals'
+    # 108
+    # {"standard":98,"vegetarian":0,"vegan":10,"gluten_free":0,"halal":0,"kosher":0}
+
+When you've finished, `kill $SERVER` stops the server.
+
+### Settings
+`COORDINATOR_TOKENS` lists each coordinator as `name:token`, with commas between them. `HOST` and
+`PORT` say where to listen, which is usually 127.0.0.1:8080. `DATA` names the folder for the data,
+which is usually `data`.
+
+### Backups
+To take a backup, stop the server, wait for it to exit, and then copy the whole data folder:
+
+    kill $SERVER; wait $SERVER
+    cp -a data ~/banquet-backup-$(date +%F-%H%M%S)
+
+Don't copy the folder while the server is running, and check that the copy finished. One that's cut
+short may still open, and quietly lack the latest changes. To restore a backup, stop the server, put
+the copy in place of the data folder, and start it again.
+
+Data from earlier versions opens as it is. A version from before late requests won't start on data
+that has one, so take a backup before you upgrade if you may go back.
+
+### Two limits to know of
+- **The health check says `ok` on a full disk,** even though revisions are getting 507 and cutoffs go
+  on passing. Watch the disk's free space separately.
+- **A schedule that was read before a postponement undoes it when it's sent.** The write that's saved
+  last stands, and `If-Match` is ignored. So read the event again just before you change its schedule.
 
 ## Routes
 
@@ -60,7 +112,7 @@ Once it's listening, this adds a host, books their event, and fills it in:
 | `GET /requests`, `GET /requests/:id` | coordinator, the host who asked | Shows requests. The list is narrowed by `status` and `event`, both optional |
 | `GET /events/:id/totals` | kitchen, coordinator | Shows the meals to cook, by diet, and the `late_changes` |
 | `GET /totals` | kitchen, coordinator | The same for each event that starts at or after `from` and before `until`, both optional |
-| `GET /healthz` | anyone | Says whether the server is ready |
+| `GET /healthz` | anyone | Says `ok` once the server is ready |
 
 Approving, declining, withdrawing, removing an event, and replacing or revoking a token take no body,
 and answer 400 to any but an empty one or `{}`. There's no partial approval. Every route but the
@@ -70,7 +122,8 @@ An event's name, a person's name or a request's reason gets 400 if it holds a co
 U+0000 to U+001F or U+007F to U+009F, which include tabs and line breaks. One that an earlier version
 saved still shows as it is.
 
-Times are RFC 3339, and are shown in UTC, where an event has to start before the year 10000.
+Times are RFC 3339, so they need a `Z` or an offset. They're shown in UTC, where an event has to start
+before the year 10000.
 
 Events are listed by start time, and requests oldest first. A list takes `limit` (1 to 200, or 50 if
 it's left out) and `cursor`, which is the previous page's `next`. A page of totals with thousands of
@@ -93,7 +146,10 @@ A refusal is `{"error": CODE, "message": …}`, and changes nothing:
 
 ## Postponing
 
-    call $CORA POST /events/$EVENT/postpone '{"days": 14}'
+While the server above is running, cora can put the gala off from May 15 to May 29:
+
+    call $CORA POST /events/$EVENT/postpone '{"days": 14}' | jq .schedule.starts_at
+    # "2040-05-29T18:00:00.000Z"
 
 This moves the start that many days later, along with each cutoff that's still ahead, and answers with
 the event. `days` is a whole number from 1 to 365. An event may be postponed again, from its times as
@@ -132,7 +188,10 @@ gets `does_not_fit` and the request stays pending. The totals' `late_changes` ha
 
 ## What's proved and what's tested
 
-Proved of every route and job, and also checked on each change before it's saved (src/rules.stet):
+`stet prove --thorough` checks the proofs, and `stet test --thorough --scripts` runs the tests.
+
+These rules are proved of every route and job, and are also checked on each change before it's saved
+(src/rules.stet):
 - The guarantee is the guest count at the first cutoff. It never changes afterward, and its event
   can't be removed.
 - From the second cutoff on, the guest count changes only when a pending request for that event is
@@ -157,7 +216,7 @@ Those proofs say what's never saved, and not that a call is accepted. They have 
   start that had gone by ahead again. If it jumps ahead, cutoffs pass early, and stay passed once it's
   put right.
 
-Proved of the functions that the routes call:
+These are proved of the functions that the routes call:
 - In every event, the guests' meals add up to their count and the staff's to theirs. The kitchen's
   totals are those two added diet by diet, so they add up to guest seats plus staff plates.
 - The billable count is the greater of the guarantee and the current guest count.
@@ -189,22 +248,22 @@ Those proofs are about each function, and not the whole route. Signing in, readi
 writing the JSON are outside them, and they say nothing of a call that panics, or of how long a reply
 takes. All the proofs trust the server library's store.
 
-Only tested:
-- Which caller a token belongs to, that it ends when it's revoked or replaced, and that only
+The following is only tested:
+- A token signs in the caller that it belongs to, and ends when it's revoked or replaced. Only
   coordinators list people.
-- That each route calls those functions with the values that were sent, and saves what they return,
-  such as a revision's meals or a postponement's new cutoffs.
-- That a write which is allowed is accepted and answered with what it saved, the status and JSON of
-  each reply, and which refusal comes first.
-- The limit of 100 requests, the order of a request's refusals, and the name in `settled_by`.
-- That a list leaves nothing out while its events stay put, and its order, range of dates and pages.
-- That lists, cursors and writes give away none of the secrets above.
-- That a write's body or a query parameter that the route doesn't take is refused, and changes nothing
+- Each route calls those functions with the values that were sent, and saves what they return, such
+  as a revision's meals or a postponement's new cutoffs.
+- A write that's allowed is accepted, and is answered with what it saved. Each reply has the right
+  status and JSON, and refusals come in the right order.
+- Each part of an event takes no more than 100 requests, and `settled_by` has the right name.
+- A list leaves nothing out while its events stay put, and has the right order, dates and pages.
+- Lists, cursors and writes give away none of the secrets above.
+- A write's body or a query parameter that the route doesn't take is refused, and changes nothing
   (src/inputs.tests).
-- That cutoffs show up on time in reads.
-- That a repeated `Idempotency-Key` isn't done again.
-- That acknowledged changes survive crashes, power failures and races.
-- That data from before late requests opens, and so does data whose names and reasons hold control
+- Cutoffs show up on time in reads.
+- A repeated `Idempotency-Key` isn't done again.
+- Acknowledged changes survive crashes, power failures and races.
+- Data from before late requests opens, and so does data whose names and reasons hold control
   characters (src/upgrade.tests).
 
 src/model.tests compares the server with a model of the spec, over several events, their late

@@ -154,6 +154,7 @@ test "a cutoff that passes while the disk is full takes effect once there's room
     _ = ann.client.put("{event}/guests", revision(100))
     set_disk_fault(:full)
     expect ann.client.put("{event}/guests", revision(50)).status() == 507
+    expect ann.client.get("/healthz").status() == 200  // README.md warns of this.
     wait(day_at(10) - Clock.now() + 1m)
 
     set_disk_fault(:ok)
