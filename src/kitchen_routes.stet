@@ -1,12 +1,11 @@
 // The routes from which the kitchen reads what to cook.
 import error
-import format { Flat }
 import json { Json }
 import server/http { Request, SignedIn }
 import server/verbs { Verbs }
 import ./access
 import ./inputs
-import ./paging { PageQuery }
+import ./paging { PageSize }
 import ./state { database, event_in, State }
 import ./totals { Totals }
 
@@ -32,8 +31,14 @@ pub fn totals_reply(state: State, caller: SignedIn<Text>, id: Str) -> Totals {
   error.found(access.read_totals(viewer, id, error.found(state.events.get(id))))
 }
 
-// The events that start at `from` or later, and before `until`.
-data TotalsQuery is http.Query { from: Moment?, until: Moment?, page: Flat<PageQuery> }
+// The events that start at `from` or later, and before `until`. `paging.PageQuery` says why its two
+// fields are named again here.
+data TotalsQuery is http.Query {
+  from: Moment?,
+  until: Moment?,
+  cursor: Text = paging.first_page,
+  limit: PageSize = paging.default_size,
+}
 
 data TotalsResponse { totals: List<Totals>, next: Text? }
 TotalsResponse is Json { writes_null = true }
@@ -56,7 +61,7 @@ fn list_reply(state: State, caller: SignedIn<Text>, query: TotalsQuery) -> Total
   if query.from is some(from) { rows = rows.from(from) }
   if query.until is some(until) { rows = rows.before(until) }
 
-  PageQuery { cursor, limit } = query.page.value
+  TotalsQuery { cursor, limit, .. } = query
   page = rows.page(cursor, limit, (id, stored) => access.read_totals(viewer, id, stored))
   TotalsResponse { totals: page.items, next: page.next }
 }

@@ -1,6 +1,5 @@
 // The routes by which late changes are asked for and settled. Here `request` is always a late one.
 import error
-import format { Flat }
 import json { Json }
 import server/http { Created, Reply, Request, Response, SignedIn }
 import server/private_rows { Private }
@@ -13,7 +12,7 @@ import ./event { LateChange, Part, RequestRefusal }
 import ./inputs
 import ./late_request { Decision, LateRequest, Status }
 import ./name { NewName }
-import ./paging { PageQuery }
+import ./paging { PageSize }
 import ./state { database, event_in, request_in, State }
 
 pub fn add_routes(edit router: http.Router<Text>) {
@@ -228,7 +227,13 @@ pub fn request_reply(state: State, caller: SignedIn<Text>, id: Str) -> RequestRe
   describe(id, access.filing(state, access.viewer_for(caller, :see_request), id).request)
 }
 
-data RequestsQuery is http.Query { status: Status?, event: Text?, page: Flat<PageQuery> }
+// `paging.PageQuery` says why its two fields are named again here.
+data RequestsQuery is http.Query {
+  status: Status?,
+  event: Text?,
+  cursor: Text = paging.first_page,
+  limit: PageSize = paging.default_size,
+}
 
 fn RequestsQuery.matches(self, request: LateRequest) -> Bool {
   (@status is none or @status == request.status) and (@event is none or @event == request.event)
@@ -264,7 +269,7 @@ fn page_for(state: State, viewer: access.Viewer, query: RequestsQuery) -> store.
       and match_for(viewer, query, found.id, row) == some(found)
   }
 
-  PageQuery { cursor, limit } = query.page.value
+  RequestsQuery { cursor, limit, .. } = query
   if query.event is some(event) {
     rows = state.requests.all_with_key(it => it.event, event)
     rows.page(cursor, limit, (id, stored) => match_for(viewer, query, id, stored))
